@@ -1,0 +1,40 @@
+// The file of known issues. Each line is `TICKET: signature`, a comment or blank, and the order of
+// the lines is the order in which the signatures were registered.
+
+// The start of a line, before its colon.
+pub type Ticket = Text where not it.is_empty()
+
+// An empty signature would occur in every output.
+pub type Signature = Text where not it.is_empty()
+
+pub data Entry { ticket: Ticket, signature: Signature }
+
+pub fn Entry.line(self) -> Text { "{@ticket}: {@signature}" }
+
+pub data InvalidLine { number: Int, text: Text }
+
+// `#1234: out of memory` is an entry, since many trackers name their tickets that way.
+fn is_comment(line: Str) -> Bool {
+  rest = line.strip_prefix("#") else return false
+  not (rest.get(0) is some(next) and next.is_digit())
+}
+
+fn parse_entry(line: Str) -> Entry? {
+  first_word = try line.words().first()
+  ticket = try Ticket.of(try first_word.strip_suffix(":"))
+  signature = try Signature.of(line[first_word.size..].trim())
+  Entry { ticket, signature }
+}
+
+// Returns the entries in the order in which they were registered.
+pub fn parse(text: Str) -> List<Entry> {
+  var entries = List<Entry>()
+  for index, untrimmed in text.trim_prefix("\u{feff}").lines() {
+    line = untrimmed.trim()
+    if line.is_empty() or is_comment(line) { continue }
+    entry = parse_entry(line) else fail InvalidLine { number: index + 1, text: line }
+    entries.push(entry)
+  }
+
+  entries
+}
