@@ -1,0 +1,42 @@
+// Reads the files that the command line names.
+import cli
+import io
+import ./known_issues { Entry }
+import ./matching { Failure }
+
+pub data InvalidKnownFile { name: Text, line_number: Int }
+
+fn parse_known(path: Path, text: Str) -> List<Entry> {
+  known_issues.parse(text) catch line {
+    fail InvalidKnownFile { name: path.display(), line_number: line.number }
+  }
+}
+
+pub fn read_known(path: Path) -> List<Entry> { parse_known(path, io.read_text(path)) }
+
+fn is_hidden(name: Str) -> Bool { name.starts_with(".") or name.contains("/.") }
+
+// Returns the files in a folder and below it, in order of name, or the path itself if it's a file.
+fn files_at(path: Path) -> List<Path> {
+  if io.stat(path)?.kind != :folder { return [path] }
+  io
+    .walk(path, enter: below => not is_hidden(below))
+    .filter(entry => entry.stat.kind is :file | :link and not is_hidden(entry.name))
+    .map(entry => entry.path)
+}
+
+// Reads a failure from each file, and names it by its path. The known issues may be kept in the
+// same folder, and aren't a failure.
+pub fn read_failures(outputs: [cli.File], known: Path) -> List<Failure> {
+  var failures = List<Failure>(), seen = Set<Text>()
+  for output in outputs {
+    for path in files_at(output.path()) {
+      name = path.display()
+      if seen.has(name) or io.is_same_file(path, known) { continue }
+      seen.add(name)
+      failures.push(Failure { name, output: io.read(path) })
+    }
+  }
+
+  failures
+}
