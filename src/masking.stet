@@ -1,0 +1,183 @@
+// Hides the parts of an output line that change from run to run, so that lines can be compared.
+
+table Kind  | mask: Str {
+  literal   | ""
+  number    | "<n>"  // Addresses too, since some can't be told from numbers.
+  temp_path | "<tmp>"
+  color     | ""
+}
+
+// A stretch of a line, as it was printed.
+data Piece { kind: Kind, bytes: [u8] }
+
+const line_ends = ascii_set("\r\n")
+const digits = ascii_set_where(c => c is '0'..='9')
+const hex_digits = ascii_set("0123456789abcdefABCDEF")
+const hex_and_colons = ascii_set("0123456789abcdefABCDEF:")
+const number_joiners = ascii_set(".,:-/T")
+const path_ends = ascii_set(" \t\"'`()[]\{}<>,;:=\u{1b}")
+const color_parameters = ascii_set("0123456789;")
+
+const uuid_shape = "xxxxxxxx-xxxx-xxxx-xxxx-xxxxxxxxxxxx"
+const mac_shape = "xx:xx:xx:xx:xx:xx"
+const min_hash_size = 7  // Git's short hashes are this long.
+const max_ipv6_size = 39
+const temp_folders: List<Text> = ["/tmp/", "/temp/", "/var/folders/", "/dev/shm/"]
+
+fn is_in_word(line: [u8], at: Int) -> Bool {
+  line.get(at) is some(byte) and (byte.is_letter() or byte.is_digit())
+}
+
+fn is_in(line: [u8], at: Int, set: AsciiSet) -> Bool {
+  line.get(at) is some(byte) and set.has(byte)
+}
+
+// Each function below returns the size of what it looks for, if `rest` begins with that.
+
+fn color_size(rest: [u8]) -> Int? {
+  if not rest.starts_with("\u{1b}[") { return none }
+  end = rest.skip(2, color_parameters)
+  if rest.get(end) is some(final) and final.is_letter() { end + 1 } else { none }
+}
+
+fn temp_path_size(rest: [u8]) -> Int? {
+  path = rest[..rest.find_in(path_ends) else rest.size]
+  if not path.has('/') and not path.has('\\') { return none }
+  plain = concat(["/", path.lower_ascii().replace("\\", "/")])
+  if temp_folders.any(folder => plain.contains(folder)) { path.size } else { none }
+}
+
+// In a shape, x stands for any hexadecimal digit.
+fn shape_size(rest: [u8], shape: Str) -> Int? {
+  for at, expected in shape.bytes {
+    byte = try rest.get(at)
+    is_match = if expected == 'x' { hex_digits.has(byte) } else { byte == expected }
+    if not is_match { return none }
+  }
+
+  if is_in_word(rest, shape.size) { none } else { shape.size }
+}
+
+fn ipv6_size(rest: [u8]) -> Int? {
+  run = rest[..rest.first_items(max_ipv6_size).skip(0, hex_and_colons)]
+  if is_in_word(rest, run.size) or not run.any(byte => byte.is_digit()) { return none }
+  address = run.strip_suffix(":") else run
+  if address.contains("::") or address.count(byte => byte == ':') == 7 {
+    address.size
+  } else {
+    none
+  }
+}
+
+fn pointer_size(rest: [u8]) -> Int? {
+  if not rest.first_items(2).equals_no_case_ascii("0x") { return none }
+  end = rest.skip(2, hex_digits)
+  if end > 2 { end } else { none }
+}
+
+// A hash, or an address without its 0x. The shortest need a digit, so that "defaced" stays a word.
+fn hash_size(rest: [u8]) -> Int? {
+  word = rest[..rest.skip(0, hex_digits)]
+  if word.size < min_hash_size or is_in_word(rest, word.size) { return none }
+  if word.size == min_hash_size and word.all(byte => byte.is_letter()) { return none }
+  if word.all(byte => byte.is_digit()) { none } else { word.size }  // A number may go on.
+}
+
+// Digits, with any that are joined to them, as in 1.5, 10.0.0.1:80 or 2027-01-07T03:00:00.
+fn number_size(rest: [u8]) -> Int? {
+  if not is_in(rest, 0, digits) { return none }
+  var end = rest.skip(0, digits)
+  while is_in(rest, end, number_joiners) and is_in(rest, end + 1, digits) {
+    end = rest.skip(end + 1, digits)
+  }
+
+  end
+}
+
+// What can only begin a word: an address or a negative number.
+fn word_size(rest: [u8]) -> Int? {
+  if rest.strip_prefix("-") is some(unsigned) {
+    // The 1 of "job--1f3a9c2e" begins a hash.
+    if address_size(unsigned) is not none { return none }
+    return number_size(unsigned).map(size => size + 1)
+  }
+
+  address_size(rest)
+}
+
+fn address_size(rest: [u8]) -> Int? {
+  pointer_size(rest)
+    else shape_size(rest, uuid_shape)
+    else shape_size(rest, mac_shape)
+    else ipv6_size(rest)
+    else hash_size(rest)
+}
+
+// Returns the piece to hide at the start of `rest`, given the byte before it.
+fn hidden_piece(rest: [u8], previous: u8) -> Piece? {
+  if color_size(rest) is some(size) { return Piece { kind: :color, bytes: rest[..size] } }
+  if path_ends.has(previous) and temp_path_size(rest) is some(size) {
+    return Piece { kind: :temp_path, bytes: rest[..size] }
+  }
+
+  is_word_start = not previous.is_letter() and not previous.is_digit()
+  size =
+    try (if is_word_start { word_size(rest) else number_size(rest) } else { number_size(rest) })
+  Piece { kind: :number, bytes: rest[..size] }
+}
+
+// Cuts a line into pieces that add up to the whole of it.
+fn pieces(line: [u8]) -> List<Piece> {
+  var found = List<Piece>(), literal_start = 0, at = 0, previous: u8 = ' '
+  while at < line.size {
+    piece = hidden_piece(line[at..], previous) else {
+      previous = line[at]
+      at += 1
+      continue
+    }
+
+    if literal_start < at {
+      found.push(Piece { kind: :literal, bytes: line[literal_start..at] })
+    }
+
+    at += piece.bytes.size
+    literal_start = at
+    previous = if piece.kind is :color { ' ' } else { line[at - 1] }
+    found.push(piece)
+  }
+
+  if literal_start < at {
+    found.push(Piece { kind: :literal, bytes: line[literal_start..] })
+  }
+
+  found
+}
+
+fn Piece.has_letters(self) -> Bool {
+  @kind is :literal and @bytes.any(byte => byte.is_letter() or byte >= 0x80)
+}
+
+// Returns none for a line that says nothing once it's masked, such as "=====" or "12:00:01".
+fn mask(line: [u8]) -> Text? {
+  parts = pieces(line)
+  if not parts.any(piece => piece.has_letters()) { return none }
+  var masked = List<u8>()
+  for piece in parts {
+    masked.extend(if piece.kind is :literal { piece.bytes } else { piece.kind.mask.bytes })
+  }
+
+  masked.trim().utf8_lossy()
+}
+
+// A progress bar ends its lines with a lone CR.
+fn lines(output: [u8]) -> List<[u8]> { output.split_where(byte => line_ends.has(byte)) }
+
+// Returns an output's masked lines, each once, in the order in which they first appear.
+pub fn masked_lines(output: [u8]) -> Set<Text> {
+  var masked = Set<Text>()
+  for line in lines(output) {
+    if mask(line) is some(text) { masked.add(text) }
+  }
+
+  masked
+}

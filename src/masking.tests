@@ -1,0 +1,65 @@
+test "numbers are masked" {
+  expect mask("expected 200, got -1 after 1.5s") == "expected <n>, got <n> after <n>s"
+  expect mask("2027-01-07T03:00:01.250Z worker-12 died") == "<n>Z worker-<n> died"
+  expect mask("at Pool.take(Pool.java:88)") == "at Pool.take(Pool.java:<n>)"
+  expect mask("main.cc:12345678: read 1,024 bytes") == "main.cc:<n>: read <n> bytes"
+}
+
+test "every kind of address is masked alike" {
+  address = each(
+    "0x0",
+    "0X7FFD5e8c",
+    "00401234",
+    "0040a234",
+    "deadbeef01",
+    "efffffbfbaadaada",
+    "10.0.0.12:5432",
+    "::1",
+    "fe80::1ff:fe23:4567:890a",
+    "2001:0db8:85a3:0000:0000:8a2e:0370:7334",
+    "0a:1b:2c:3d:4e:5f",
+    "123e4567-e89b-12d3-a456-426614174000",
+  )
+  expect mask("lost {address}: retrying") == "lost <n>: retrying"
+  expect mask("Session@{address}") == "Session@<n>"
+  expect mask("job--{address} ended") is some(masked) and masked.ends_with("-<n> ended")
+}
+
+test "temporary paths are masked" {
+  path = each(
+    "/tmp/pytest-of-ci/test_a0/out.db",
+    "/var/tmp/x",
+    "/private/var/folders/zx/T/abc",
+    "/dev/shm/sem.Xy",
+    "/home/ci/build/tmp/qWeRt",
+    "tmp/qWeRt",
+    `\Users\ci\AppData\Local\Temp\qWeRt.txt`,
+  )
+  expect mask("can't open '{path}': denied") == "can't open '<tmp>': denied"
+  expect mask("{path}:12: bad --out={path}") == "<tmp>:<n>: bad --out=<tmp>"
+}
+
+test "words and other paths are kept" {
+  line = each("a defaced facade", "std::fs::read", "/etc/tmpfiles.d/a", "/src/attempt/a", "é ☃")
+  expect mask(line) == line
+}
+
+test "color codes are dropped" {
+  expect mask("\u{1b}[1;31merror\u{1b}[0m in \u{1b}[4m/tmp/x\u{1b}[0m") == "error in <tmp>"
+}
+
+test "a line without letters says nothing" {
+  expect mask(each("", "  ", "======", "12:00:01", "[0x1f] /tmp/a")) is none
+}
+
+test "lines are trimmed, and count once" {
+  expect masked_lines("  try 1\r\ntry 2\n\nhalf\rdone").keys() == ["try <n>", "half", "done"]
+}
+
+test "a line's pieces add up to the line" (line: List<u8>) {
+  expect pieces(line).flat_map(piece => piece.bytes) == line
+}
+
+test "lines that differ only in their numbers are masked alike" (number: Int, address: u64) {
+  expect mask("got {number} at 0x{address.hex(1)} in {address.hex(16)}") == "got <n> at <n> in <n>"
+}
