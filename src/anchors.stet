@@ -1,0 +1,97 @@
+// Decides which masked lines are worth grouping failures by. These are called anchors. This is a
+// heuristic, and the rules about groups hold whichever lines it chooses.
+
+// A failure, as far as grouping is concerned.
+pub data Sample { lines: Set<Text>, ticket: Text? }
+
+type Cause = ticket(Text) | anchor(Int)
+
+// A line that's seen with two different causes explains neither, as with a test runner's banner.
+type Evidence = unexplained | seen_with(Cause) | boilerplate
+
+fn Evidence.add(edit self, cause: Cause) {
+  self = match self {
+    :unexplained => :seen_with(cause)
+    :seen_with(earlier) if earlier == cause => return
+    :seen_with(_) | :boilerplate => :boilerplate
+  }
+}
+
+// `waiting` counts the failures with this line that have neither a ticket nor an anchor yet.
+type LineUse { holders: List<Int> = [], waiting: Int = 0, evidence: Evidence = :unexplained }
+
+const error_words: List<Text> = [
+  "abort", "assert", "denied", "error", "exception", "fail", "fatal", " fault", "panic", "refused",
+  "timed out", "timeout",
+]
+
+// How many times more a line counts for if it looks like an error message.
+const error_weight = 4
+
+pub fn looks_like_error(line: Str) -> Bool {
+  lower = line.lower_ascii()
+  error_words.any(word => lower.contains(word))
+}
+
+// A good anchor is in many waiting failures, and is missing from many other failures. Returns none
+// if the line can't make a group.
+fn LineUse.score(self, line: Str, failure_count: Int) -> Int? {
+  if @waiting < 2 or @evidence is :boilerplate { return none }
+  weight = if looks_like_error(line) { error_weight } else { 1 }
+  @waiting * (failure_count - @holders.size) * weight
+}
+
+fn index_lines(samples: [Sample]) -> Map<Text, LineUse> {
+  var uses = Map<Text, LineUse>()
+  for index, sample in samples {
+    for line in sample.lines {
+      edit use = uses.get_or_insert(line, LineUse {})
+      use.holders.push(index)
+      if sample.ticket is some(ticket) {
+        use.evidence.add(:ticket(ticket))
+      } else {
+        use.waiting += 1
+      }
+    }
+  }
+
+  uses
+}
+
+type Candidate { score: Int, line: Text }
+
+fn is_better(a: Candidate, b: Candidate) -> Bool {
+  a.score > b.score or (a.score == b.score and a.line < b.line)
+}
+
+// Returns each anchor with its rank. A failure belongs to its anchor with the lowest rank.
+pub fn choose(samples: [Sample]) -> Map<Text, Int> {
+  var uses = index_lines(samples), candidates = Heap<Candidate>()
+  for line, use in uses {
+    score = use.score(line, samples.size) else continue
+    candidates.push(Candidate { score, line }, is_better)
+  }
+
+  var ranks = Map<Text, Int>(), is_waiting = samples.map(sample => sample.ticket is none)
+  while candidates.pop(is_better) is some(best) {
+    // Scores only fall, so one that's still right is the highest.
+    score = uses[best.line].score(best.line, samples.size) else continue
+    if score < best.score {
+      candidates.push(Candidate { score, line: best.line }, is_better)
+      continue
+    }
+
+    rank = ranks.size
+    ranks[best.line] = rank
+    for member in uses[best.line].holders.filter(holder => is_waiting[holder]) {
+      is_waiting[member] = false
+      for line in samples[member].lines {
+        edit use = uses[line]
+        use.waiting -= 1
+        use.evidence.add(:anchor(rank))
+      }
+    }
+  }
+
+  ranks
+}
