@@ -1,8 +1,8 @@
 // Decides which masked lines are worth grouping failures by. These are called anchors. This is a
 // heuristic, and the rules about groups hold whichever lines it chooses.
 
-// A failure, as far as grouping is concerned.
-pub data Sample { lines: Set<Text>, ticket: Text? }
+// A failure, as far as grouping is concerned. No line is listed twice.
+pub data Sample { lines: List<Text>, ticket: Text? }
 
 type Cause = ticket(Text) | anchor(Int)
 

@@ -6,7 +6,7 @@ fn anchors_of(unmatched: [Str], known: [(Str, Str)] = []) -> List<Text> {
 }
 
 fn sample(output: Str, ticket: Text?) -> Sample {
-  Sample { lines: Set.of(output.words().map(word => "{word}")), ticket }
+  Sample { lines: output.words().map(word => "{word}"), ticket }
 }
 
 test "an anchor is a line that two unmatched failures have" {

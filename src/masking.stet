@@ -173,11 +173,11 @@ fn mask(line: [u8]) -> Text? {
 fn lines(output: [u8]) -> List<[u8]> { output.split_where(byte => line_ends.has(byte)) }
 
 // Returns an output's masked lines, each once, in the order in which they first appear.
-pub fn masked_lines(output: [u8]) -> Set<Text> {
+pub fn masked_lines(output: [u8]) -> List<Text> {
   var masked = Set<Text>()
   for line in lines(output) {
     if mask(line) is some(text) { masked.add(text) }
   }
 
-  masked
+  masked.keys()
 }

@@ -53,7 +53,7 @@ test "a line without letters says nothing" {
 }
 
 test "lines are trimmed, and count once" {
-  expect masked_lines("  try 1\r\ntry 2\n\nhalf\rdone").keys() == ["try <n>", "half", "done"]
+  expect masked_lines("  try 1\r\ntry 2\n\nhalf\rdone") == ["try <n>", "half", "done"]
 }
 
 test "a line's pieces add up to the line" (line: List<u8>) {

@@ -1,0 +1,45 @@
+// Each output is a list of lines with spaces between them.
+fn groups_of(outputs: [Str]) -> List<Members> {
+  group(outputs.map(output => Sample { lines: output.words().map(word => "{word}"), ticket: none }))
+}
+
+test "the largest group comes first, and then the one with the earliest failure" {
+  expect groups_of([]).is_empty()
+  expect groups_of(["x", "b", "a", "c", "a", "b", "c", "c"]) == [[3, 6, 7], [1, 5], [2, 4], [0]]
+}
+
+test "a chain of shared lines isn't one group" {
+  expect groups_of(["a b", "b c", "c d"]) == [[0, 1], [2]]
+}
+
+test "failures that printed nothing share nothing" { expect groups_of(["", ""]) == [[0], [1]] }
+
+test "equal outputs are grouped even if they're all boilerplate" {
+  expect groups_of(["end a", "end a", "end b", "end b", "end", "end c", "end"])
+    == [[0, 1], [2, 3], [4, 6], [5]]
+}
+
+type Line = a | b | c | d | e | f
+type Ticket = first | second
+
+test "groups cover the unmatched failures once, and each shares a line" (
+  failures: List<(List<Line>, Ticket?)>,
+) {
+  samples = failures.map(((lines, ticket)) => Sample {
+    lines: Set.of(lines.map(line => "{line.name}")).keys(),
+    ticket: ticket.map(known => "{known.name}"),
+  })
+
+  groups = group(samples)
+  for index, (lines, ticket) in failures {
+    times = groups.sum(members => members.count(member => member == index))
+    expect times == if ticket is none { 1 } else { 0 }
+    if ticket is not none or lines.is_empty() { continue }
+
+    own = groups.first_where(members => members.has(index)) else panic("it was counted")
+    expect lines.any(line => own.all(member => failures[member].0.has(line)))
+    for other, failure in failures {
+      if failure == (lines, none) { expect own.has(other) }
+    }
+  }
+}
