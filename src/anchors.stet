@@ -33,12 +33,14 @@ pub fn looks_like_error(line: Str) -> Bool {
   error_words.any(word => lower.contains(word))
 }
 
-// A good anchor is in many waiting failures, and is missing from many other failures. Returns none
-// if the line can't make a group.
-fn LineUse.score(self, line: Str, failure_count: Int) -> Int? {
+// A good anchor is in many waiting failures, and is missing from many other failures. The latter is
+// squared, so that a footer which most failures have loses to an error which only two of them have.
+// Returns none if the line can't make a group.
+fn LineUse.score(self, line: Str, failure_count: Int) -> i128? {
   if @waiting < 2 or @evidence is :boilerplate { return none }
   weight = if looks_like_error(line) { error_weight } else { 1 }
-  @waiting * (failure_count - @holders.size) * weight
+  lacking = failure_count - @holders.size
+  i128(@waiting) * lacking * lacking * weight
 }
 
 fn index_lines(samples: [Sample]) -> Map<Text, LineUse> {
@@ -58,7 +60,7 @@ fn index_lines(samples: [Sample]) -> Map<Text, LineUse> {
   uses
 }
 
-type Candidate { score: Int, line: Text }
+type Candidate { score: i128, line: Text }
 
 fn is_better(a: Candidate, b: Candidate) -> Bool {
   a.score > b.score or (a.score == b.score and a.line < b.line)

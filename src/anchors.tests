@@ -36,5 +36,7 @@ test "an error message counts for more than a suite's setup" {
 }
 
 test "a line stops counting the failures that have gone to another anchor" {
-  expect anchors_of(["a b", "a b", "a", "a", "b c", "c", "x", "y", "z"]) == ["a", "c"]
+  // With the six unrelated failures, a starts ahead of b, and b ahead of c.
+  expect anchors_of(["a b", "a b", "a", "a", "b c", "c", "u", "v", "w", "x", "y", "z"])
+    == ["a", "c"]
 }

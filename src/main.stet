@@ -5,6 +5,7 @@ import system
 import ./files
 import ./matching
 import ./report
+import ./triage
 
 // Labels failed tests with their known issues, and groups the rest by the lines they share.
 // KNOWN has a line "TICKET: signature" for each signature. Each of OUTPUTS is a file that holds one
@@ -19,9 +20,7 @@ Command is cli.Cli
 fn label(known: Path, outputs: [cli.File]) {
   entries = files.read_known(known)
   failures = files.read_failures(outputs, known)
-  io.with_stdout(
-    add => add(report.render(entries, failures, matching.label_all(entries, failures)))
-  )
+  io.with_stdout(add => add(report.render(entries, failures, triage.run(entries, failures))))
 }
 
 fn run(command: Command) {

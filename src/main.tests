@@ -60,3 +60,43 @@ test "input that can't be used ends the run with 2" with scenarios {
     expect run_command("label known logs") == refusal(2, "known:2: expected TICKET: signature")
   })
 }
+
+test "groups the other failures, and shows each group's most telling lines" with scenarios {
+  with_tool(() => {
+    write_file("new/a", "run 1\nsetup\nOSError: /tmp/x1/db is locked\nonly a\nFAILED in 2s\n")
+    write_file("new/b", "run 2\nsegfault at 0x7f00\nFAILED in 1s\n")
+    write_file("new/c", "run 3\nsetup\nOSError: /tmp/yz/db is locked\nFAILED in 30s\n")
+    write_file("new/d", "")
+    expect run_command("label known logs/db new").stdout == """
+      DB-2: connection refused
+        logs/db
+
+      Group 1 (2 failures)
+        | OSError: <tmp> is locked
+        | setup
+        | FAILED in <n>s
+        new/a
+        new/c
+
+      Group 2 (1 failure)
+        | segfault at <n>
+        | FAILED in <n>s
+        | run <n>
+        new/b
+
+      Group 3 (1 failure)
+        new/d
+
+      5 failures: 1 known, 4 unmatched in 3 groups
+
+      """
+  })
+}
+
+test "output can't drive the terminal or flood it" with scenarios {
+  with_tool(() => {
+    write_file("new/a", concat(["title\u{1b}]x\u{7}", [0xff], "\n", "z".repeat(999)]))
+    expect run_command("label known new").stdout.lines()[1..3]
+      == ["  | title\u{fffd}]x\u{fffd}\u{fffd}", "  | {"z".repeat(200)}…"]
+  })
+}
