@@ -181,3 +181,40 @@ pub fn masked_lines(output: [u8]) -> List<Text> {
 
   masked.keys()
 }
+
+// Returns the pieces of the first line in the output that's masked as `masked`.
+fn find_line(output: [u8], masked: Str) -> List<Piece>? {
+  lines(output).first_where(line => mask(line) == masked).map(line => pieces(line))
+}
+
+// A number is taken to be lasting, like an error code, if several failures agree on it.
+fn is_lasting(at: Int, versions: [List<Piece>]) -> Bool {
+  piece = versions[0][at]
+  is_shared = versions.all(version => version.get(at) == piece)
+  match piece.kind {
+    :literal => is_shared
+    :number => is_shared and versions.size > 1
+    :temp_path | :color => false
+  }
+}
+
+// Returns the stretches of a shared masked line that every output has word for word, and that
+// later runs are likely to print too. Each begins with words, which leaves out a timestamp.
+pub fn lasting_stretches(masked: Str, outputs: [[u8]]) -> List<List<u8>> {
+  require not outputs.is_empty()
+
+  versions = outputs.map(output => find_line(output, masked) else panic("the line is shared"))
+  var stretches = List<List<u8>>(), is_open = false
+  for at, piece in versions[0] {
+    if not is_lasting(at, versions) {
+      is_open = false
+    } else if is_open {
+      stretches[stretches.size - 1].extend(piece.bytes)
+    } else if piece.has_letters() {
+      stretches.push(piece.bytes)
+      is_open = true
+    }
+  }
+
+  stretches
+}

@@ -1,0 +1,29 @@
+// Suggests signatures for a group. A signature is searched for as it's written, so a masked line
+// won't do.
+import ./known_issues { Signature }
+import ./masking
+
+const max_lines = 10
+const max_size = 200
+
+// Keeps only text that an editor can show and save unchanged.
+fn as_signature(stretch: [u8]) -> Signature? {
+  parts = stretch.utf8_lossy()
+    .char_list()
+    .split_where(c => c == '\u{fffd}' or (c.is_unsafe_to_print() and c != '\t'))
+    .map(chars => chars.map(c => "{c}").join(""))
+  longest = try parts.max_by(part => part.trim().size)
+  Signature.of(longest.trim().first_bytes(max_size).trim())
+}
+
+// Returns a signature for each of the first few shared lines. Each occurs in all of the outputs.
+pub fn suggest(shared_lines: [Text], outputs: [[u8]]) -> List<Signature> {
+  var signatures = List<Signature>()
+  for line in shared_lines.first_items(max_lines) {
+    candidates =
+      masking.lasting_stretches(line, outputs).filter_map(stretch => as_signature(stretch))
+    if candidates.max_by(candidate => candidate.size) is some(best) { signatures.push_unique(best) }
+  }
+
+  signatures
+}
