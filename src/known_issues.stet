@@ -38,3 +38,27 @@ pub fn parse(text: Str) -> List<Entry> {
 
   entries
 }
+
+// The earlier entry would always win, so the later one would label nothing.
+pub data AlreadyRegistered { earlier: Entry }
+
+// Returns the file's text with the additions at its end, apart from any that it has already.
+pub fn with_entries(text: Str, additions: [Entry]) -> Text {
+  // What's registered stays as it is, and keeps its precedence.
+  claim if succeeds { text.bytes.is_prefix_of(result.bytes) }
+
+  line_end = if text.contains("\r\n") { "\r\n" } else { "\n" }
+  var entries = parse(text), updated = "{text}"
+  for addition in additions {
+    if entries.first_where(entry => entry.signature == addition.signature) is some(earlier) {
+      if earlier.ticket == addition.ticket { continue }
+      fail AlreadyRegistered { earlier }
+    }
+
+    if not updated.is_empty() and not updated.ends_with("\n") { updated.add(line_end) }
+    updated.add("{addition.line()}{line_end}")
+    entries.push(addition)
+  }
+
+  updated
+}

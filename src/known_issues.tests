@@ -26,3 +26,33 @@ test "a line without a ticket or a signature is refused" {
   line = each("A-1", "A-1:", "A-1:one", ": one", "A 1: one", "connection refused")
   expect parse("# header\n{line}\n") fails InvalidLine { number: 2, .. }
 }
+
+test "an addition goes on a line of its own at the end, even for an old ticket" {
+  addition = parse("A-1: new")
+  expect with_entries("", addition) == "A-1: new\n"
+  expect with_entries("A-1: a\nB-2: b\n", addition) == "A-1: a\nB-2: b\nA-1: new\n"
+  expect with_entries("# no newline", addition) == "# no newline\nA-1: new\n"
+  expect with_entries("B-2: b\r\n", addition) == "B-2: b\r\nA-1: new\r\n"
+}
+
+test "a signature is registered only once" {
+  expect with_entries("A-1: a\n", parse("A-1: a\nB-2: b\nB-2: b")) == "A-1: a\nB-2: b\n"
+  expect with_entries("A-1: a\n", parse("B-2: a")) fails AlreadyRegistered { .. }
+  expect with_entries("", parse("A-1: a\nB-2: a")) fails AlreadyRegistered { .. }
+}
+
+test "a file that can't be read isn't added to" {
+  expect with_entries("oops\n", parse("A-1: a")) fails InvalidLine { number: 1, .. }
+}
+
+test "what's added reads back after what was there" (ticket: Text, signature: Text) {
+  additions = parse("{ticket}: {signature}") catch InvalidLine(_) { return }
+  before = "OLD-1: an old signature"
+  var expected = parse(before)
+  for addition in additions { expected.push_unique(addition) }
+  if Set.of(expected.map(entry => entry.signature)).size < expected.size {
+    expect with_entries(before, additions) fails AlreadyRegistered { .. }
+  } else {
+    expect parse(with_entries(before, additions)) == expected
+  }
+}

@@ -1,0 +1,74 @@
+// The text that the engineer edits to register a signature. It has the known issues' own format.
+import ./known_issues { Entry }
+import ./matching { Failure }
+import ./report
+import ./suggestions
+import ./triage { Group }
+
+const placeholder = "TICKET"
+const max_names = 10
+const sample_lines = 40
+
+pub type Problem = not_an_entry(Text) | no_ticket | never_occurs(Text)
+
+pub fn Problem.message(self) -> Text {
+  match self {
+    :not_an_entry(line) => "expected TICKET: signature, but found: {line}"
+    :no_ticket => "replace {placeholder} with the ticket's name"
+    :never_occurs(signature) => "no failure in the group has this text: {signature}"
+  }
+}
+
+fn comment(line: Str) -> Text { "{"# {report.printable(line)}".trim_end()}\n" }
+
+fn suggestion_lines(group: Group, members: [Failure]) -> Text {
+  signatures = suggestions.suggest(group.shared, members.map(member => member.output[..]))
+  best = signatures.first() else return comment("There's no text to suggest.")
+  others = signatures[1..].map(signature => "# {placeholder}: {signature}\n")
+  "{placeholder}: {best}\n{others.join("")}"
+}
+
+// Tabs are kept, so that text can be copied from here into a signature.
+fn sample(member: Failure) -> Text {
+  output = member.output.utf8_lossy()
+  var text = comment("The end of {member.name}:")
+  for line in output.lines().last_items(sample_lines) {
+    text += "# | {report.shortened(line).split('\t').map(part => report.printable(part)).join("\t")}\n"
+  }
+
+  text
+}
+
+pub fn template(number: Int, group: Group, failures: [Failure]) -> Text {
+  members = group.members.map(member => failures[member])
+  var text = comment(report.group_title(number, group))
+  for member in members.first_items(max_names) { text += comment("  {member.name}") }
+  if members.size > max_names { text += comment("  and {members.size - max_names} more") }
+  text += """
+    #
+    # Replace {placeholder} with the ticket's name, and edit the signature. It's searched for exactly
+    # as it's written. Each line that isn't a comment is added. To add nothing, quit without saving.
+
+    {suggestion_lines(group, members)}
+    {sample(members[0])}
+    """
+  text
+}
+
+// Returns the entries in an edited draft, if they're fit to be registered.
+pub fn read(draft: Str, group: Group, failures: [Failure]) -> List<Entry> {
+  entries = known_issues.parse(draft) catch line { fail Problem.not_an_entry(line.text) }
+  for entry in entries {
+    if entry.ticket == placeholder { fail Problem.no_ticket }
+    if not group.members.any(member => failures[member].output.contains(entry.signature)) {
+      fail Problem.never_occurs(entry.signature)
+    }
+  }
+
+  entries
+}
+
+// Returns the draft with the problem at its top, to be edited again.
+pub fn with_problem(draft: Str, problem: Problem) -> Text {
+  "{comment("NOT ADDED: {problem.message()}")}{draft.trim_prefix("\u{feff}")}"
+}

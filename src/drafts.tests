@@ -1,0 +1,61 @@
+fn night() -> List<Failure> {
+  [
+    Failure { name: "a", output: "disk 1 is full\n\tat save(Disk.java:7)\nonly in a\n".bytes },
+    Failure { name: "b", output: "disk 2 is full\n\tat save(Disk.java:7)\n".bytes },
+    Failure { name: "c", output: "unrelated\n".bytes },
+  ]
+}
+
+fn first_group(failures: [Failure]) -> Group { triage.run([], failures).groups[0] }
+
+fn read_lines(draft: Str) -> List<Text> {
+  read(draft, first_group(night()), night()).map(entry => entry.line())
+}
+
+test "the template has the group, the suggestions and a sample" {
+  expect template(1, first_group(night()), night()) == """
+    # Group 1 (2 failures)
+    #   a
+    #   b
+    #
+    # Replace TICKET with the ticket's name, and edit the signature. It's searched for exactly
+    # as it's written. Each line that isn't a comment is added. To add nothing, quit without saving.
+
+    TICKET: is full
+    # TICKET: at save(Disk.java:7)
+
+    # The end of a:
+    # | disk 1 is full
+    # | \tat save(Disk.java:7)
+    # | only in a
+
+    """
+}
+
+test "a large group's template lists only its first failures" {
+  failures = List.filled_by(12, index => Failure { name: "t{index}", output: "boom".bytes })
+  expect template(1, first_group(failures), failures).contains("#   t9\n#   and 2 more\n")
+}
+
+test "a draft may add several signatures, or none, and they may cover part of the group" {
+  expect read_lines("# nothing\n").is_empty()
+  expect read_lines("A-1: is full\nB-2: only in a") == ["A-1: is full", "B-2: only in a"]
+}
+
+test "a draft that wouldn't label any of the group is refused" {
+  expect read_lines("is full") fails Problem.not_an_entry("is full")
+  expect read_lines("TICKET: is full") fails Problem.no_ticket
+  expect read_lines("A-1: disk <n> is full") fails Problem.never_occurs("disk <n> is full")
+  expect read_lines("A-1: is full\nA-1: unrelated") fails Problem.never_occurs("unrelated")
+}
+
+test "naming the ticket is enough, and no output or file name adds an entry" (
+  name: Text,
+  output: List<u8>,
+) {
+  failures = [Failure { name, output }]
+  group = first_group(failures)
+  draft = template(1, group, failures).replace("\nTICKET: ", "\nA-1: ")
+  expect read(draft, group, failures).map(entry => entry.signature)
+    == suggestions.suggest(group.shared, [output[..]]).first_items(1)
+}
