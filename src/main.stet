@@ -2,7 +2,9 @@
 import cli
 import io
 import system
-import ./files
+import ./editor
+import ./storage
+import ./known_issues
 import ./matching
 import ./report
 import ./triage
@@ -12,20 +14,51 @@ import ./triage
 // failed test's output, or a folder of such files.
 type Command =
   | label(known: cli.File, outputs: Outputs)  // label the known failures and group the others
+  | draft(known: cli.File, outputs: Outputs, Draft)  // edit a signature for a group, and append it
+
+data Draft {
+  group: GroupNumber = 1,  // the group's number in what label prints
+}
 
 type Outputs = List<cli.File> where it.size > 0
+type GroupNumber = Int where it >= 1
 
 Command is cli.Cli
+Draft is cli.Cli { group as "-g --group N" }
+
+type NoSuchGroup { number: Int, count: Int }
+
+fn print(text: Str) { io.with_stdout(add => add(text)) }
 
 fn label(known: Path, outputs: [cli.File]) {
-  entries = files.read_known(known)
-  failures = files.read_failures(outputs, known)
-  io.with_stdout(add => add(report.render(entries, failures, triage.run(entries, failures))))
+  claim never uses files except [files.read]
+
+  entries = storage.read_known(known)
+  failures = storage.read_failures(outputs, known)
+  print(report.render(entries, failures, triage.run(entries, failures)))
+}
+
+fn draft(known: Path, outputs: [cli.File], number: GroupNumber) {
+  entries = storage.read_known(known)
+  failures = storage.read_failures(outputs, known)
+  before = triage.run(entries, failures)
+  group = before.groups.get(number - 1) else fail NoSuchGroup { number, count: before.groups.size }
+  additions = editor.draft_entries(number, group, failures)
+  storage.register(known, additions) catch e {
+    // The editor's file is gone, so this is the only copy.
+    for addition in additions { io.print_error("triage: drafted: {addition.line()}") }
+    fail e
+  }
+
+  extended = entries + additions
+  after = triage.run(extended, failures)
+  print(report.render_additions(extended, entries.size, failures, before, after))
 }
 
 fn run(command: Command) {
   match command {
     :label(known, outputs) => label(known.path(), outputs)
+    :draft(known, outputs, options) => draft(known.path(), outputs, options.group)
   }
 }
 
@@ -33,14 +66,24 @@ fn report_error(exit_code: u8, message: Str) -> u8 {
   io.report(exit_code, "triage: {system.unquoted_line(message)}")
 }
 
+fn report_not_added(reason: Str) -> u8 { report_error(1, "nothing was added: {reason}") }
+
 fn main() -> u8 {
   command = cli.read<Command>("triage") catch e { return cli.report(e) }
   run(command) catch e {
     return match e {
       io.Error(error) => report_error(2, error.unquoted())
-      files.InvalidKnownFile(file) =>
+      storage.InvalidKnownFile(file) =>
         report_error(2, "{file.name}:{file.line_number}: expected TICKET: signature")
       matching.TooManySignatures(_) => report_error(2, "the signatures are too large to search for")
+      NoSuchGroup(missing) => report_error(
+        2,
+        "there's no group {missing.number}: found {missing.count.with_noun("group", "groups")}",
+      )
+      editor.Abandoned(reason) => report_not_added(reason.message())
+      known_issues.AlreadyRegistered(clash) => report_not_added(
+        "{clash.earlier.ticket} already has the signature {clash.earlier.signature}"
+      )
     }
   }
 

@@ -1,5 +1,9 @@
 // These tests run the real main on a simulated machine.
-import server/scenarios { CommandResult, run_command, write_file }
+import io
+import system
+import server/scenarios {
+  CommandResult, check_all_or_nothing, check_concurrent, read_file, run_command, write_file,
+}
 
 const known_file = "# Known issues\nNET-1: refused\nDB-2: connection refused\nNET-1: no route\n"
 
@@ -98,5 +102,123 @@ test "output can't drive the terminal or flood it" with scenarios {
     write_file("new/a", concat(["title\u{1b}]x\u{7}", [0xff], "\n", "z".repeat(999)]))
     expect run_command("label known new").stdout.lines()[1..3]
       == ["  | title\u{fffd}]x\u{fffd}\u{fffd}", "  | {"z".repeat(200)}…"]
+  })
+}
+
+// Stands in for the shell that starts the editor. Each line of the file "edits" is `old>new`. It
+// makes the first replacement that applies, and fails if that leaves QUIT in the draft.
+fn fake_editor() -> u8 {
+  {
+    path: Path = "{Env.get("APP_FILE") else panic("the shell is given the draft")}"
+    text = io.read_text(path)
+    for line in io.read_text("edits").lines() {
+      (from, some(to)) = line.cut('>') else panic("an edit has two sides")
+      if not text.contains(from) { continue }
+      io.save(path, text.replace(from, to))
+      return if to == "QUIT" { 1 } else { 0 }
+    }
+
+    0
+  } catch _ {
+    1
+  }
+}
+
+fn with_editor(edits: Str, scene: fn()) {
+  scenarios.run(
+    main,
+    autostart: false,
+    settings: ["EDITOR=edit"],
+    files: [
+      ("known", known_file),
+      ("edits", edits),
+      ("/tmp/.keep", ""),
+      ("logs/a", "job 1: the disk is full\n"),
+      ("logs/b", "job 2: the disk is full\n"),
+      ("logs/c", "job 3: the disk is full\nwrite refused\n"),
+      ("logs/d", "lost the lock\n"),
+    ],
+    other_programs: _ => fake_editor(),
+    scene,
+  )
+}
+
+test "a draft is appended, and says which failures it labels" with scenarios {
+  with_editor("TICKET: :>IO-3:", () => {
+    expect run_command("draft known logs") == CommandResult {
+      stdout: """
+        Added IO-3: the disk is full
+          logs/a
+          logs/b
+          logs/c (was NET-1)
+
+        4 failures: 3 known, 1 unmatched in 1 group
+
+        """,
+    }
+
+    expect read_file("known") == "{known_file}IO-3: the disk is full\n"
+  })
+}
+
+test "another group can be chosen, if it exists" with scenarios {
+  with_editor("TICKET>IO-4", () => {
+    expect run_command("draft known logs -g 3") == refusal(2, "there's no group 3: found 2 groups")
+    expect run_command("draft known logs -g 0").exit_code == 2
+    expect run_command("draft known logs --group 2").exit_code == 0
+    expect read_file("known") == "{known_file}IO-4: lost the lock\n"
+  })
+}
+
+test "a draft with a mistake is opened again" with scenarios {
+  with_editor("lots>lost\nTICKET: lost>IO-4: lots", () => {
+    expect run_command("draft known logs/d").exit_code == 0
+    expect read_file("known") == "{known_file}IO-4: lost the lock\n"
+  })
+}
+
+table Failed      | edits: Str                | reason: Str {
+  unchanged       | ""                        | "no signature was drafted"
+  commented_out   | "TICKET: >#"              | "no signature was drafted"
+  unnamed         | "TICKET: lost>TICKET:"    | "replace TICKET with the ticket's name"
+  never_occurring | "TICKET: lost>IO-4: lots" | "no failure in the group has this text: lots the lock"
+}
+
+test "a draft that's abandoned or never mended adds nothing" with scenarios {
+  case = each(Failed.all)
+  with_editor(case.edits, () => {
+    expect run_command("draft known logs/d") == refusal(1, "nothing was added: {case.reason}")
+    expect read_file("known") == known_file
+  })
+}
+
+test "an editor that fails adds nothing, and its draft is kept" with scenarios {
+  with_editor("TICKET>QUIT", () => {
+    result = run_command("draft known logs/d")
+    expect result.exit_code == 1
+    (_, some(file)) =
+      result.stderr.trim().cut_text("the draft is in ") else panic("{result.stderr}")
+    expect read_file(file) is some(left) and left.contains("QUIT: lost the lock")
+    expect read_file("known") == known_file
+  })
+}
+
+test "drafting needs an editor" with scenarios {
+  with_tool(() => {
+    write_file("logs/new", "boom")
+    expect run_command("draft known logs")
+      == refusal(1, "nothing was added: set VISUAL or EDITOR to your editor")
+  })
+}
+
+test "two people drafting at once both get their signatures in" with scenarios {
+  with_editor("TICKET>IO-3", () => {
+    check_concurrent("draft known logs/a", each("draft known logs/d", "label known logs"))
+  })
+}
+
+test "whatever fails, the known issues are the old ones or the new ones" with scenarios {
+  with_editor("TICKET>IO-3", () => {
+    check_all_or_nothing("draft known logs/d", reads: ["label known logs"])
   })
 }

@@ -55,9 +55,36 @@ fn summary(triage: Triage) -> Text {
   }
 }
 
+fn text_of(lines: [Text]) -> Text { lines.map(line => "{printable(line)}\n").join("") }
+
 pub fn render(entries: [Entry], failures: [Failure], triage: Triage) -> Text {
   var lines = known_sections(entries, failures, triage)
   for index, group in triage.groups { lines += group_section(index + 1, group, failures) }
   lines.push(summary(triage))
-  lines.map(line => "{printable(line)}\n").join("")
+  text_of(lines)
+}
+
+// Lists the failures that each entry from `first_new` on labels. A new signature may be longer than
+// an old one, and so take a failure from another ticket.
+pub fn render_additions(
+  entries: [Entry],
+  first_new: Int,
+  failures: [Failure],
+  before: Triage,
+  after: Triage,
+) -> Text {
+  var lines = List<Text>()
+  for position in first_new..entries.size {
+    lines.push("Added {entries[position].line()}")
+    for index, failure in failures {
+      if after.labels[index] != position { continue }
+      note = before.labels[index].map(earlier => " (was {entries[earlier].ticket})")
+      lines.push("  {failure.name}{note else ""}")
+    }
+
+    lines.push("")
+  }
+
+  lines.push(summary(after))
+  text_of(lines)
 }

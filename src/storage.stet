@@ -1,4 +1,4 @@
-// Reads the files that the command line names.
+// Reads and updates the files that the command line names.
 import cli
 import io
 import ./known_issues { Entry }
@@ -13,6 +13,19 @@ fn parse_known(path: Path, text: Str) -> List<Entry> {
 }
 
 pub fn read_known(path: Path) -> List<Entry> { parse_known(path, io.read_text(path)) }
+
+// Other runs wait their turn, and a crash leaves the old file or the new one.
+pub fn register(path: Path, additions: [Entry]) {
+  io.update(path, contents => {
+    saved = contents else fail io.error(path, :missing)
+    text = saved.utf8() else fail io.error(path, :not_utf8)
+    updated = known_issues.with_entries(text, additions) catch known_issues.InvalidLine(line) {
+      fail InvalidKnownFile { name: path.display(), line_number: line.number }
+    }
+
+    updated.into_bytes()
+  })
+}
 
 fn is_hidden(name: Str) -> Bool { name.starts_with(".") or name.contains("/.") }
 

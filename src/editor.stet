@@ -1,0 +1,52 @@
+// Lets the engineer edit a draft until it's fit to be registered.
+import io
+import user
+import ./drafts { Problem }
+import ./known_issues { Entry }
+import ./matching { Failure }
+import ./triage { Group }
+
+pub type Abandoned =
+  | no_editor
+  | editor_failed
+  | draft_left(file: Text)
+  | nothing_drafted
+  | not_mended(Problem)
+
+pub fn Abandoned.message(self) -> Text {
+  match self {
+    :no_editor => "set VISUAL or EDITOR to your editor"
+    :editor_failed => "the editor failed"
+    :draft_left(file) => "the editor failed, and the draft is in {file}"
+    :nothing_drafted => "no signature was drafted"
+    :not_mended(problem) => problem.message()
+  }
+}
+
+fn open(text: Str) -> Text {
+  match user.any_editor(text, io.temp_folder(), ".txt") {
+    :saved(edited) => edited
+    :no_editor => fail Abandoned.no_editor
+    :failed(_) => fail Abandoned.editor_failed
+    :draft_left(file, _) => fail Abandoned.draft_left(file.display())
+  }
+}
+
+// A draft with a problem is opened again, so that a typo doesn't lose it. The same problem twice
+// ends that, since the editor may be a script.
+pub fn draft_entries(number: Int, group: Group, failures: [Failure]) -> List<Entry> {
+  template = drafts.template(number, group, failures)
+  var draft = open(template), problems = List<Problem>()
+  if draft == template { fail Abandoned.nothing_drafted }
+  loop {
+    entries = drafts.read(draft, group, failures) catch problem {
+      if problems.has(problem) { fail Abandoned.not_mended(problem) }
+      draft = open(drafts.with_problem(draft, problem))
+      problems.push(problem)
+      continue
+    }
+
+    if entries.is_empty() { fail Abandoned.nothing_drafted }
+    return entries
+  }
+}
