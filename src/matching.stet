@@ -9,30 +9,97 @@ pub type Label = Size?
 
 pub data TooManySignatures {}
 
-// Returns the entries' positions with the longest signature first. The sort is stable, so equally
-// long ones stay in the order in which they were registered.
-fn by_precedence(entries: [Entry]) -> List<Size> {
-  positions = List.filled_by(entries.size, position => Size(position))
-  positions.sorted_by(position => -entries[position].signature.char_count())
+spec fn length(entry: Entry) -> Int { entry.signature.char_count() }
+
+spec fn occurs(entry: Entry, output: [u8]) -> Bool { output.contains(entry.signature.bytes) }
+
+// The spec's rule for one failure.
+pub spec fn is_right_label(label: Label, entries: [Entry], output: [u8]) -> Bool {
+  chosen = label else return every entry in entries { not occurs(entry, output) }
+  chosen < entries.size and occurs(entries[chosen], output) and every position, rival in entries {
+    if occurs(rival, output) {
+      length(rival) < length(entries[chosen])
+        or (length(rival) == length(entries[chosen]) and chosen <= position)
+    }
+  }
 }
 
-// Returns the lowest index of any needle that occurs in the output.
-fn first_needle_in(searcher: multi_search.Searcher, output: [u8]) -> Int? {
-  var best: Int? = none, from = 0
-  while searcher.find(output, from) is some(found) {
-    best = min(best else found.index, found.index)
-    from = found.start + 1  // A better needle may begin inside this match.
+// Returns the entries' positions with the longest signature first, and then the earliest.
+fn by_precedence(entries: [Entry]) -> List<Size> {
+  claim result.size == entries.size and every position in result { position < entries.size }
+  claim every position in 0..entries.size { result.has(position) }
+  claim every i in 0..result.size {
+    every j in i..result.size {
+      length(entries[result[j]]) < length(entries[result[i]])
+        or (length(entries[result[j]]) == length(entries[result[i]]) and result[i] <= result[j])
+    }
   }
 
-  best
+  positions = List.filled_by(entries.size, position => Size(position))
+  positions.sorted_by(position => (-entries[position].signature.char_count(), position))
+}
+
+spec fn is_first_needle(index: Int?, needles: [[u8]], output: [u8]) -> Bool {
+  (if index is some(found) {
+    0 <= found < needles.size and output.contains(needles[found])
+  }) and every earlier in 0..(index else needles.size) { not output.contains(needles[earlier]) }
+}
+
+// Returns, for each failure, the lowest index of any needle that occurs in its output.
+fn first_needles(needles: [[u8]], failures: [Failure]) -> List<Int?> {
+  claim if succeeds {
+    result.size == failures.size
+      and every i in 0..failures.size { is_first_needle(result[i], needles, failures[i].output) }
+  }
+
+  searcher = multi_search.compile(needles, :first, ignore_case: false)
+    else fail TooManySignatures {}
+
+  var firsts = List<Int?>()
+  for done, failure in failures {
+    invariant firsts.size == done
+    invariant every i in 0..done { is_first_needle(firsts[i], needles, failures[i].output) }
+
+    var best: Int? = none, from = 0
+    while searcher.find(failure.output, from) is some(found) {
+      invariant 0 <= from
+      invariant if best is some(index) {
+        0 <= index < needles.size and failure.output.contains(needles[index])
+      }
+
+      invariant every earlier in 0..(best else needles.size) {
+        every at in 0..from { not appears_at(failure.output, needles[earlier], at) }
+      }
+
+      prove 0 <= found.index < needles.size
+        and appears_at(failure.output, needles[found.index], found.start)
+      prove every earlier in 0..found.index {
+        not appears_at(failure.output, needles[earlier], found.start)
+      }
+
+      prove every index in 0..needles.size {
+        every at in from..found.start { not appears_at(failure.output, needles[index], at) }
+      }
+
+      best = min(best else found.index, found.index)
+      from = found.start + 1  // A better needle may begin inside this match.
+    }
+
+    prove is_first_needle(best, needles, failure.output)
+    firsts.push(best)
+  }
+
+  firsts
 }
 
 // Returns each failure's label.
 pub fn label_all(entries: [Entry], failures: [Failure]) -> List<Label> {
+  claim if succeeds {
+    result.size == failures.size
+      and every i in 0..failures.size { is_right_label(result[i], entries, failures[i].output) }
+  }
+
   order = by_precedence(entries)
   needles = order.map(position => entries[position].signature.bytes)
-  searcher = multi_search.compile(needles, :first, ignore_case: false)
-    else fail TooManySignatures {}
-
-  failures.map(failure => first_needle_in(searcher, failure.output).map(rank => order[rank]))
+  first_needles(needles, failures).map(first => first.map(rank => order[rank]))
 }
