@@ -46,6 +46,11 @@ pub data AlreadyRegistered { earlier: Entry }
 pub fn with_entries(text: Str, additions: [Entry]) -> Text {
   // What's registered stays as it is, and keeps its precedence.
   claim if succeeds { text.bytes.is_prefix_of(result.bytes) }
+  claim if succeeds {
+    every addition in additions {
+      parse(text).has(addition) or result.contains(addition.line())
+    }
+  }
 
   line_end = if text.contains("\r\n") { "\r\n" } else { "\n" }
   var entries = parse(text), updated = "{text}"

@@ -19,22 +19,78 @@ fn count_holders(samples: [Sample]) -> Map<Str, Int> {
   counts
 }
 
-// A line tells more if fewer failures outside the group have it, and then if it looks like an
-// error.
-fn shared_lines(members: [Int], samples: [Sample], holder_counts: Map<Str, Int>) -> List<Text> {
+fn shared_lines(members: [Int], samples: [Sample]) -> List<Text> {
+  proved require grouping.is_well_formed(members, samples)
+  claim every line in result {
+    every member in members { samples[member].lines.has(line) }
+  }
+
+  claim if grouping.shares_a_line(members, samples) { result.size > 0 }
+
   var shared = copy samples[members[0]].lines
-  for member in members[1..] {
-    lines = Set.of(samples[member].lines)
+  for done in 1..members.size {
+    invariant every line in shared {
+      every i in 0..done { samples[members[i]].lines.has(line) }
+    }
+
+    invariant every line in samples[members[0]].lines {
+      if every member in members { samples[member].lines.has(line) } { shared.has(line) }
+    }
+
+    lines = Set.of(samples[members[done]].lines)
     shared.retain(line => lines.has(line))
   }
 
   shared
+}
+
+// A line tells more if fewer failures outside the group have it, and then if it looks like an
+// error.
+fn most_telling_first(lines: [Text], holder_counts: Map<Str, Int>) -> List<Text> {
+  claim result.size == lines.size and every line in result { lines.has(line) }
+
+  lines
     .map(line => (holder_counts[line], not anchors.looks_like_error(line), line))
     .sorted_by(((holders, is_plain, _)) => (holders, is_plain))
     .map(((_, _, line)) => line)
 }
 
 pub fn run(entries: [Entry], failures: [Failure]) -> Triage {
+  // Each failure has the longest, earliest signature that occurs in its output, if any does.
+  claim if succeeds {
+    result.labels.size == failures.size and every index, failure in failures {
+      matching.is_right_label(result.labels[index], entries, failure.output)
+    }
+  }
+
+  // A failure is in a group if it's unmatched, and only then.
+  claim if succeeds {
+    every index, label in result.labels {
+      (label is none) == any group in result.groups { group.members.has(index) }
+    }
+  }
+
+  // No failure is in two groups.
+  claim if succeeds {
+    every i, group in result.groups {
+      every j, other in result.groups {
+        if i != j {
+          every member in group.members { not other.members.has(member) }
+        }
+      }
+    }
+  }
+
+  // A group of two or more has a shared line, and every member really has each shared line.
+  claim if succeeds {
+    every group in result.groups {
+      (if group.members.size > 1 { group.shared.size > 0 }) and every member in group.members {
+        0 <= member < failures.size
+          and every line in group.shared { masking.masked_lines(failures[member].output).has(line) }
+      }
+    }
+  }
+
   labels = matching.label_all(entries, failures)
   samples = List.filled_by(failures.size, index => Sample {
     lines: masking.masked_lines(failures[index].output),
@@ -42,7 +98,10 @@ pub fn run(entries: [Entry], failures: [Failure]) -> Triage {
   })
 
   holder_counts = count_holders(samples)
-  groups = grouping.group(samples)
-    .map(members => Group { members, shared: shared_lines(members, samples, holder_counts) })
+  groups = grouping.group(samples).map(members => Group {
+    members,
+    shared: most_telling_first(shared_lines(members, samples), holder_counts),
+  })
+
   Triage { labels, groups }
 }
