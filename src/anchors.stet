@@ -25,12 +25,15 @@ const error_words: List<Text> = [
   "timed out", "timeout",
 ]
 
-// How many times more a line counts for if it looks like an error message.
-const error_weight = 4
+// These introduce the message itself, as in "KeyError: 'user'". Their case matters, since a
+// runner's "ERROR: test_name" is only a heading.
+const message_marks: List<Text> = ["Error:", "Exception:", "error:", "fatal:", "panic:"]
 
-pub fn looks_like_error(line: Str) -> Bool {
+// Returns how much a line counts for, by how likely it is to say what went wrong.
+pub fn error_weight(line: Str) -> Int {
+  if message_marks.any(mark => line.contains(mark)) { return 16 }
   lower = line.lower_ascii()
-  error_words.any(word => lower.contains(word))
+  if error_words.any(word => lower.contains(word)) { 4 } else { 1 }
 }
 
 // A good anchor is in many waiting failures, and is missing from many other failures. The latter is
@@ -38,9 +41,8 @@ pub fn looks_like_error(line: Str) -> Bool {
 // Returns none if the line can't make a group.
 fn LineUse.score(self, line: Str, failure_count: Int) -> i128? {
   if @waiting < 2 or @evidence is :boilerplate { return none }
-  weight = if looks_like_error(line) { error_weight } else { 1 }
   lacking = failure_count - @holders.size
-  i128(@waiting) * lacking * lacking * weight
+  i128(@waiting) * lacking * lacking * error_weight(line)
 }
 
 fn index_lines(samples: [Sample]) -> Map<Text, LineUse> {

@@ -50,8 +50,8 @@ fn most_telling_first(lines: [Text], holder_counts: Map<Str, Int>) -> List<Text>
   claim result.size == lines.size and every line in result { lines.has(line) }
 
   lines
-    .map(line => (holder_counts[line], not anchors.looks_like_error(line), line))
-    .sorted_by(((holders, is_plain, _)) => (holders, is_plain))
+    .map(line => (holder_counts[line], -anchors.error_weight(line), line))
+    .sorted_by(((holders, plainness, _)) => (holders, plainness))
     .map(((_, _, line)) => line)
 }
 

@@ -1,0 +1,39 @@
+// What Python's unittest prints.
+fn traceback(test: Str, error: Str) -> Failure {
+  (heading, count) = if error.starts_with("Assertion") {
+    ("FAIL", "failures")
+  } else {
+    ("ERROR", "errors")
+  }
+
+  output = """
+    {heading}: {test} (suite.{test})
+    Traceback (most recent call last):
+      File "suite.py", line 12, in {test}
+    {error}
+    Ran 1 test in 0.001s
+    FAILED ({count}=1)
+    """
+  Failure { name: test, output: output.bytes }
+}
+
+test "tracebacks are grouped and shown by their messages" {
+  groups = run(
+    [],
+    [
+      traceback("test_a", "AssertionError: 200 != 503"),
+      traceback("test_b", "AssertionError: 200 != 404"),
+      traceback("test_c", "AssertionError: 'a' not found in 'b'"),
+      traceback("test_d", "  raise exceptions[0]\nConnectionRefusedError: [Errno 111]"),
+      traceback("test_e", "  raise exceptions[0]\nConnectionRefusedError: [Errno 111]"),
+      traceback("test_f", "KeyError: 'user'"),
+    ],
+  ).groups
+  expect groups.map(group => group.members) == [[0, 1], [3, 4], [2], [5]]
+  expect groups.map(group => group.shared[0]) == [
+    "AssertionError: <n> != <n>",
+    "ConnectionRefusedError: [Errno <n>]",
+    "AssertionError: 'a' not found in 'b'",
+    "KeyError: 'user'",
+  ]
+}
