@@ -55,7 +55,7 @@ pub fn template(number: Int, group: Group, failures: [Failure]) -> Text {
   text
 }
 
-// Returns the entries in an edited draft, if they're fit to be registered.
+// Returns the entries in an edited draft, each once, if they're fit to be registered.
 pub fn read(draft: Str, group: Group, failures: [Failure]) -> List<Entry> {
   entries = known_issues.parse(draft) catch line { fail Problem.not_an_entry(line.text) }
   for entry in entries {
@@ -65,7 +65,7 @@ pub fn read(draft: Str, group: Group, failures: [Failure]) -> List<Entry> {
     }
   }
 
-  entries
+  Set.of(entries).keys()
 }
 
 // Returns the draft with the problem at its top, to be edited again.

@@ -42,6 +42,10 @@ test "a draft may add several signatures, or none, and they may cover part of th
   expect read_lines("A-1: is full\nB-2: only in a") == ["A-1: is full", "B-2: only in a"]
 }
 
+test "a repeated line counts once" {
+  expect read_lines("A-1: is full\nA-1: is full") == ["A-1: is full"]
+}
+
 test "a draft that wouldn't label any of the group is refused" {
   expect read_lines("is full") fails Problem.not_an_entry("is full")
   expect read_lines("TICKET: is full") fails Problem.no_ticket

@@ -144,7 +144,7 @@ fn with_editor(edits: Str, scene: fn()) {
 }
 
 test "a draft is appended, and says which failures it labels" with scenarios {
-  with_editor("TICKET: :>IO-3:", () => {
+  with_editor("TICKET>IO-3", () => {
     expect run_command("draft known logs") == CommandResult {
       stdout: """
         Added IO-3: the disk is full

@@ -182,9 +182,18 @@ pub fn masked_lines(output: [u8]) -> List<Text> {
   masked.keys()
 }
 
-// Returns the pieces of the first line in the output that's masked as `masked`.
-fn find_line(output: [u8], masked: Str) -> List<Piece>? {
-  lines(output).first_where(line => mask(line) == masked).map(line => pieces(line))
+// Returns, for each of the output's masked lines in `wanted`, the first line that's masked that
+// way.
+pub fn originals(output: [u8], wanted: [Text]) -> List<[u8]> {
+  var found = Map<Text, [u8]>()
+  for line in lines(output) {
+    if found.size == wanted.size { break }
+    if mask(line) is some(masked) and wanted.has(masked) and not found.has(masked) {
+      found[masked] = line
+    }
+  }
+
+  wanted.map(masked => found[masked])
 }
 
 // A number is taken to be lasting, like an error code, if several failures agree on it.
@@ -198,12 +207,13 @@ fn is_lasting(at: Int, versions: [List<Piece>]) -> Bool {
   }
 }
 
-// Returns the stretches of a shared masked line that every output has word for word, and that
-// later runs are likely to print too. Each begins with words, which leaves out a timestamp.
-pub fn lasting_stretches(masked: Str, outputs: [[u8]]) -> List<List<u8>> {
-  require not outputs.is_empty()
+// Takes several failures' versions of one line. Returns the stretches that they all have word for
+// word, and that later runs are likely to print too. Each begins with words, which leaves out a
+// timestamp.
+pub fn lasting_stretches(alike: [[u8]]) -> List<List<u8>> {
+  require not alike.is_empty()
 
-  versions = outputs.map(output => find_line(output, masked) else panic("the line is shared"))
+  versions = alike.map(line => pieces(line))
   var stretches = List<List<u8>>(), is_open = false
   for at, piece in versions[0] {
     if not is_lasting(at, versions) {

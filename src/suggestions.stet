@@ -6,6 +6,9 @@ import ./masking
 const max_lines = 10
 const max_size = 200
 
+// What's left at the start of a stretch when a number before it is cut off, as in "[12]: failed".
+const leftovers = ascii_set(" \t:;,.)]")
+
 // Keeps only text that an editor can show and save unchanged.
 fn as_signature(stretch: [u8]) -> Signature? {
   parts = stretch.utf8_lossy()
@@ -13,15 +16,18 @@ fn as_signature(stretch: [u8]) -> Signature? {
     .split_where(c => c == '\u{fffd}' or (c.is_unsafe_to_print() and c != '\t'))
     .map(chars => chars.map(c => "{c}").join(""))
   longest = try parts.max_by(part => part.trim().size)
-  Signature.of(longest.trim().first_bytes(max_size).trim())
+  start = longest.bytes.skip(0, leftovers)
+  Signature.of(longest[start..].first_bytes(max_size).trim())
 }
 
 // Returns a signature for each of the first few shared lines. Each occurs in all of the outputs.
 pub fn suggest(shared_lines: [Text], outputs: [[u8]]) -> List<Signature> {
   var signatures = List<Signature>()
-  for line in shared_lines.first_items(max_lines) {
-    candidates =
-      masking.lasting_stretches(line, outputs).filter_map(stretch => as_signature(stretch))
+  wanted = shared_lines.first_items(max_lines)
+  by_output = outputs.map(output => masking.originals(output, wanted))
+  for index in 0..wanted.size {
+    alike = by_output.map(lines => lines[index])
+    candidates = masking.lasting_stretches(alike).filter_map(stretch => as_signature(stretch))
     if candidates.max_by(candidate => candidate.size) is some(best) { signatures.push_unique(best) }
   }
 

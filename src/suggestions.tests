@@ -14,12 +14,16 @@ test "a number is kept if several failures agree on it, unless it leads the line
   expect suggestions_for(["03:00 got status 503"]) == ["got status"]
 }
 
+test "a suggestion doesn't begin with what's left of a prefix" {
+  expect suggestions_for(["sshd[12]: bad host key"]) == ["bad host key"]
+}
+
 test "a temporary path is never kept" {
   expect suggestions_for(["no space in /tmp/a", "no space in /tmp/a"]) == ["no space in"]
 }
 
 test "a suggestion doesn't cross a color code, a control character or an invalid byte" {
-  expect suggestions_for(["\u{1b}[31merror\u{1b}[0m: link failed"]) == [": link failed"]
+  expect suggestions_for(["\u{1b}[31merror\u{1b}[0m: link failed"]) == ["link failed"]
   expect suggestions_for([concat(["bad", [each(0, 0xff)], "header byte"])]) == ["header byte"]
 }
 
