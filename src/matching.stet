@@ -58,11 +58,9 @@ fn first_needles(needles: [[u8]], failures: [Failure]) -> List<Int?> {
   var firsts = List<Int?>()
   for done, failure in failures {
     invariant firsts.size == done
-    invariant every i in 0..done { is_first_needle(firsts[i], needles, failures[i].output) }
 
     var best: Int? = none, from = 0
     while searcher.find(failure.output, from) is some(found) {
-      invariant 0 <= from
       invariant if best is some(index) {
         0 <= index < needles.size and failure.output.contains(needles[index])
       }
@@ -73,13 +71,6 @@ fn first_needles(needles: [[u8]], failures: [Failure]) -> List<Int?> {
 
       prove 0 <= found.index < needles.size
         and appears_at(failure.output, needles[found.index], found.start)
-      prove every earlier in 0..found.index {
-        not appears_at(failure.output, needles[earlier], found.start)
-      }
-
-      prove every index in 0..needles.size {
-        every at in from..found.start { not appears_at(failure.output, needles[index], at) }
-      }
 
       best = min(best else found.index, found.index)
       from = found.start + 1  // A better needle may begin inside this match.

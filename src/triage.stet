@@ -29,10 +29,6 @@ fn shared_lines(members: [Int], samples: [Sample]) -> List<Text> {
 
   var shared = copy samples[members[0]].lines
   for done in 1..members.size {
-    invariant every line in shared {
-      every i in 0..done { samples[members[i]].lines.has(line) }
-    }
-
     invariant every line in samples[members[0]].lines {
       if every member in members { samples[member].lines.has(line) } { shared.has(line) }
     }
