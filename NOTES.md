@@ -12,3 +12,15 @@
 3. Every unmatched failure is in exactly one group, and no labeled failure is in any.
 4. The members of a group of two or more all share at least one masked line.
 5. Adding a signature never loses, changes or reorders the known issues, even after a crash or when two people add at once.
+
+## Other rules
+- A ticket's name is one word. Blanks around a signature aren't part of it, and its case matters.
+- A line that begins with `#` is a comment, unless a digit follows, as in `#1234: out of memory`.
+- The known issues must exist and be UTF-8. One malformed line, or one output that can't be read, stops the run, so that no report is silently incomplete.
+- Folders are read with their subfolders. Hidden files and folders in them, and the known issues' own file, are skipped. A link that leads out of its folder is refused. A path that's given twice with the same spelling counts once.
+- Output may be any bytes. Color codes are ignored in grouping, but not in the search for signatures.
+- An address is a `0x` number, an IP or MAC address, a UUID or a hash of seven or more hexadecimal digits. A temporary path is one that goes through a folder named tmp or temp, /var/folders or /dev/shm.
+- A line with no letters outside its masks is never shared, so a failure that printed nothing is a group of its own. Otherwise, unmatched failures with the same masked lines are always in one group.
+- A report shows at most three of a group's shared lines, each cut at 200 bytes, with control characters replaced.
+- A draft may add several signatures. `TICKET` can't be a ticket's name. If the same mistake is saved twice, the draft is given up.
+- A signature that another ticket already has isn't added. If an addition can't be saved, its lines are printed so that they aren't lost.
