@@ -7,14 +7,15 @@ pub type Members = List<Int>
 // Failures with equal keys are in one group.
 type GroupKey =
   | anchor(Text)
-  // Outputs that are all boilerplate still belong together if they're equal.
+  // Outputs that are all boilerplate still belong together if they have the same lines, in any
+  // order.
   | same_lines(List<Text>)
   | alone(Int)
 
 spec fn fits(key: GroupKey, index: Int, lines: [Text]) -> Bool {
   match key {
     :anchor(line) => lines.has(line)
-    :same_lines(all) => all.size > 0 and all == lines
+    :same_lines(all) => all.size > 0 and every line in all { lines.has(line) }
     :alone(only) => only == index
   }
 }
@@ -24,7 +25,7 @@ fn key_of(index: Int, lines: [Text], ranks: Map<Text, Int>) -> GroupKey {
 
   if lines.is_empty() { return :alone(index) }
   best = lines.filter(line => ranks.has(line)).min_by(line => ranks[line])
-  if best is some(line) { :anchor(line) } else { :same_lines(lines) }
+  if best is some(line) { :anchor(line) } else { :same_lines(lines.sorted()) }
 }
 
 // A group has members, which are unmatched failures and are each listed once.

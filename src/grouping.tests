@@ -19,6 +19,12 @@ test "equal outputs are grouped even if they're all boilerplate" {
     == [[0, 1], [2, 3], [4, 6], [5]]
 }
 
+test "the order of the lines doesn't matter" {
+  expect groups_of([
+    "end a", "end a", "start end b", "start end b", "start a", "start end", "end start",
+  ]) == [[0, 1, 4], [2, 3], [5, 6]]
+}
+
 type Line = a | b | c | d | e | f
 type Ticket = first | second
 
@@ -38,8 +44,8 @@ test "groups cover the unmatched failures once, and each shares a line" (
 
     own = groups.first_where(members => members.has(index)) else panic("it was counted")
     expect lines.any(line => own.all(member => failures[member].0.has(line)))
-    for other, failure in failures {
-      if failure == (lines, none) { expect own.has(other) }
+    for other, (other_lines, other_ticket) in failures {
+      if other_ticket is none and Set.of(other_lines) == Set.of(lines) { expect own.has(other) }
     }
   }
 }

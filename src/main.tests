@@ -97,6 +97,26 @@ test "groups the other failures, and shows each group's most telling lines" with
   })
 }
 
+test "failures with the same lines in another order are one group" with scenarios {
+  with_tool(() => {
+    write_file("known", "A-1: alpha\nB-2: beta\n")
+    write_file("new/a", "alpha\nstart\nend\n")
+    write_file("new/b", "beta\nstart\nend\n")
+    write_file("new/c", "start\nend\n")
+    write_file("new/d", "end\nstart\n")
+    expect run_command("label known new").stdout.ends_with("""
+      Group 1 (2 failures)
+        | start
+        | end
+        new/c
+        new/d
+
+      4 failures: 2 known, 2 unmatched in 1 group
+
+      """)
+  })
+}
+
 test "output can't drive the terminal or flood it" with scenarios {
   with_tool(() => {
     write_file("new/a", concat(["title\u{1b}]x\u{7}", [0xff], "\n", "z".repeat(999)]))
