@@ -20,12 +20,49 @@ spec fn fits(key: GroupKey, index: Int, lines: [Text]) -> Bool {
   }
 }
 
+// The key depends on which lines a failure has, and not on their order.
 fn key_of(index: Int, lines: [Text], ranks: Map<Text, Int>) -> GroupKey {
   claim fits(result, index, lines)
+  claim match result {
+    :anchor(best) => ranks.has(best) and every line in lines {
+      if ranks.has(line) { (ranks[best], best) <= (ranks[line], line) }
+    }
+    :same_lines(all) => all == sorted_set(lines) and every line in lines { not ranks.has(line) }
+    :alone(_) => lines.is_empty()
+  }
 
   if lines.is_empty() { return :alone(index) }
-  best = lines.filter(line => ranks.has(line)).min_by(line => ranks[line])
-  if best is some(line) { :anchor(line) } else { :same_lines(lines.sorted()) }
+  best = lines.filter(line => ranks.has(line)).min_by(line => (ranks[line], line[..]))
+  if best is some(line) { :anchor(line) } else { :same_lines(sorted_set(lines)) }
+}
+
+fn sorted_set(lines: [Text]) -> List<Text> {
+  claim result.strictly_sorted((a, b) => a < b)
+  claim (every line in lines { result.has(line) }) and every line in result { lines.has(line) }
+
+  var sorted = lines.sorted()
+  sorted.dedup()
+  sorted
+}
+
+// Neither has a line that the other lacks, and they do have lines.
+pub spec fn are_alike(lines: [Text], others: [Text]) -> Bool {
+  lines.size > 0
+    and (every line in lines { others.has(line) })
+    and every line in others { lines.has(line) }
+}
+
+proof fn alike_lines_have_one_key(
+  a: Int,
+  b: Int,
+  lines: [Text],
+  others: [Text],
+  ranks: Map<Text, Int>,
+) {
+  require are_alike(lines, others)
+  claim key_of(a, lines, ranks) == key_of(b, others, ranks)
+
+  same_members_sorted(sorted_set(lines), sorted_set(others), (x, y) => x < y)
 }
 
 // A group has members, which are unmatched failures and are each listed once.
@@ -66,6 +103,17 @@ pub fn group(samples: [Sample]) -> List<Members> {
     }
   }
 
+  // Unmatched failures with the same lines are never parted.
+  claim every members in result {
+    every member in members {
+      every index, sample in samples {
+        if sample.ticket is none and are_alike(samples[member].lines, sample.lines) {
+          members.has(index)
+        }
+      }
+    }
+  }
+
   ranks = anchors.choose(samples)
   keys = List.filled_by(samples.size, index => key_of(index, samples[index].lines, ranks))
   var by_key = Map<GroupKey, Members>()
@@ -86,6 +134,14 @@ pub fn group(samples: [Sample]) -> List<Members> {
     if members.size > 1 { shares_a_line(members, samples) }
   } by {
     equal_keys_share_a_line(key, members, samples)
+  }
+
+  prove every a in 0..samples.size {
+    every b in 0..samples.size {
+      if are_alike(samples[a].lines, samples[b].lines) { keys[a] == keys[b] }
+    }
+  } by {
+    alike_lines_have_one_key(a, b, samples[a].lines, samples[b].lines, ranks)
   }
 
   by_key.values().sorted_by(members => -members.size)

@@ -77,6 +77,30 @@ pub fn run(entries: [Entry], failures: [Failure]) -> Triage {
     }
   }
 
+  // No group is empty, or lists a failure twice.
+  claim if succeeds {
+    every group in result.groups {
+      group.members.size > 0 and group.members.all_distinct(member => member)
+    }
+  }
+
+  // Unmatched failures with the same masked lines, in any order, are in the same group.
+  claim if succeeds {
+    every group in result.groups {
+      every member in group.members {
+        every index, other in failures {
+          if result.labels[index] is none
+              and grouping.are_alike(
+                masking.masked_lines(failures[member].output),
+                masking.masked_lines(other.output),
+              ) {
+            group.members.has(index)
+          }
+        }
+      }
+    }
+  }
+
   // A group of two or more has a shared line, and every member really has each shared line.
   claim if succeeds {
     every group in result.groups {
