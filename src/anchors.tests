@@ -40,3 +40,62 @@ test "a line stops counting the failures that have gone to another anchor" {
   expect anchors_of(["a b", "a b", "a", "a", "b c", "c", "u", "v", "w", "x", "y", "z"])
     == ["a", "c"]
 }
+
+// A slow, plain version of `choose`, which works out every score afresh in each round. A failure's
+// cause is its ticket, or else the first anchor that it has.
+fn plain_anchors(samples: [Sample]) -> List<Text> {
+  var chosen = List<Text>(), causes = samples.map(sample => sample.ticket)
+  loop {
+    var best: Text? = none, best_score = -1
+    for line in samples.flat_map(sample => sample.lines).sorted() {
+      holders = List.filled_by(samples.size, at => at).filter(at => samples[at].lines.has(line))
+      waiting = holders.count(at => causes[at] is none)
+      is_boilerplate = Set.of(holders.filter_map(at => causes[at])).size > 1
+      score = waiting * (samples.size - holders.size).pow(2) * error_weight(line)
+      if waiting >= 2 and not is_boilerplate and score > best_score {
+        (best, best_score) = (line, score)
+      }
+    }
+
+    anchor = best else return chosen
+    for at, sample in samples {
+      if causes[at] is none and sample.lines.has(anchor) { causes[at] = "the anchor {anchor}" }
+    }
+
+    chosen.push(anchor)
+  }
+}
+
+// With so few lines, their scores often tie and overtake one another.
+type Line = a | b | c | d | e | abort | panic
+type Lines = List<Line> where it.size <= 3
+type Outcome = first_ticket | second_ticket
+
+test "the anchors are those of the plain version, in the same order" (
+  unmatched: List<Lines>,
+  known: List<(Lines, Outcome)>,
+) {
+  samples = unmatched.map(lines => sample_of(lines, none))
+    + known.first_items(3).map(((lines, outcome)) => sample_of(lines, "{outcome.name}"))
+  expected = plain_anchors(samples)
+  expect choose(samples)
+    == Map.of_pairs(List.filled_by(expected.size, rank => (expected[rank], rank)))
+}
+
+fn sample_of(lines: [Line], ticket: Text?) -> Sample {
+  sample(Set.of(lines).keys().map(line => line.name).join(" "), ticket)
+}
+
+test "a line that has lost some failures still groups the rest, after any that's now better" {
+  // With the unrelated failures, b starts ahead of c, until a takes two of b's four.
+  others = List.filled(20, "")
+  expect anchors_of(["a b", "a b", "a", "a", "a", "b", "b", "c", "c", "c"] + others)
+    == ["a", "c", "b"]
+}
+
+test error_weight {
+  "KeyError: 'user'"   => 16
+  "ERROR: test_login"  => 4
+  "Segmentation fault" => 4
+  "using the default"  => 1
+}

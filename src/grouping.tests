@@ -49,3 +49,19 @@ test "groups cover the unmatched failures once, and each shares a line" (
     }
   }
 }
+
+test "failures with an anchor are together exactly if their first anchor is the same" (
+  outputs: List<List<Line>>,
+) {
+  samples = outputs.map(lines => Sample {
+    lines: Set.of(lines.map(line => "{line.name}")).keys(),
+    ticket: none,
+  })
+
+  by_rank = anchors.choose(samples).keys()
+  firsts = samples.map(sample => by_rank.find_where(anchor => sample.lines.has(anchor)))
+  for members in group(samples) {
+    if firsts[members[0]] is none { continue }
+    for index, first in firsts { expect members.has(index) == (first == firsts[members[0]]) }
+  }
+}
