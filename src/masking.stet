@@ -1,4 +1,5 @@
 // Hides the parts of an output line that change from run to run, so that lines can be compared.
+import system
 
 table Kind  | mask: Str {
   literal   | ""
@@ -166,7 +167,9 @@ fn mask(line: [u8]) -> Text? {
     masked.extend(if piece.kind is :literal { piece.bytes } else { piece.kind.mask.bytes })
   }
 
-  masked.trim().utf8_lossy()
+  // Unlike utf8_lossy, this keeps bytes that aren't UTF-8 apart. They may be words in another
+  // encoding.
+  system.decode_file_name(masked.trim())
 }
 
 // A progress bar ends its lines with a lone CR.

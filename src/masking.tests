@@ -44,6 +44,11 @@ test "words and other paths are kept" {
   expect mask(line) == line
 }
 
+test "words that aren't UTF-8 aren't masked alike" {
+  // These are the Russian for "failure" and "port", in Windows-1251.
+  expect mask([0xf1, 0xe1, 0xee, 0xe9]) != mask([0xef, 0xee, 0xf0, 0xf2])
+}
+
 test "color codes are dropped" {
   expect mask("\u{1b}[1;31merror\u{1b}[0m in \u{1b}[4m/tmp/x\u{1b}[0m") == "error in <tmp>"
 }
