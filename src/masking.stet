@@ -16,13 +16,16 @@ const digits = ascii_set_where(c => c is '0'..='9')
 const hex_digits = ascii_set("0123456789abcdefABCDEF")
 const hex_and_colons = ascii_set("0123456789abcdefABCDEF:")
 const number_joiners = ascii_set(".,:-/T")
-const path_ends = ascii_set(" \t\"'`()[]\{}<>,;:=\u{1b}")
+const delimiters = "\"'`()[]\{}<>,;:=|"
+const path_ends = ascii_set_where(c => c <= ' ' or delimiters.bytes.has(c))
+const path_bytes = ascii_set_where(c => not path_ends.has(c))
 const color_parameters = ascii_set("0123456789;")
 
 const uuid_shape = "xxxxxxxx-xxxx-xxxx-xxxx-xxxxxxxxxxxx"
 const mac_shape = "xx:xx:xx:xx:xx:xx"
 const min_hash_size = 7  // Git's short hashes are this long.
 const max_ipv6_size = 39
+const max_ipv6_part_size = 4
 const temp_folders: List<Text> = ["/tmp/", "/temp/", "/var/folders/", "/dev/shm/"]
 
 fn is_in_word(line: [u8], at: Int) -> Bool {
@@ -41,11 +44,16 @@ fn color_size(rest: [u8]) -> Int? {
   if rest.get(end) is some(final) and final.is_letter() { end + 1 } else { none }
 }
 
+// Chinese and Japanese put no blank between a path and the words around it. So a path begins and
+// ends with ASCII, and only the folders below the temporary one may have other letters.
 fn temp_path_size(rest: [u8]) -> Int? {
-  path = rest[..rest.find_in(path_ends) else rest.size]
-  if not path.has('/') and not path.has('\\') { return none }
-  plain = concat(["/", path.lower_ascii().replace("\\", "/")])
-  if temp_folders.any(folder => plain.contains(folder)) { path.size } else { none }
+  start = rest[..rest.skip(0, path_bytes)]
+  if not start.has('/') and not start.has('\\') { return none }
+  plain = concat(["/", start.lower_ascii().replace("\\", "/")])
+  if not temp_folders.any(folder => plain.contains(folder)) { return none }
+  word = rest[..rest.find_in(path_ends) else rest.size]
+  last_slash = try word.find_last_where(byte => byte is '/' | '\\')
+  word.skip(last_slash, path_bytes)
 }
 
 // In a shape, x stands for any hexadecimal digit.
@@ -63,11 +71,14 @@ fn ipv6_size(rest: [u8]) -> Int? {
   run = rest[..rest.first_items(max_ipv6_size).skip(0, hex_and_colons)]
   if is_in_word(rest, run.size) or not run.any(byte => byte.is_digit()) { return none }
   address = run.strip_suffix(":") else run
-  if address.contains("::") or address.count(byte => byte == ':') == 7 {
-    address.size
-  } else {
-    none
+  if not address.contains("::") and address.count(byte => byte == ':') != 7 { return none }
+
+  // A longer part is a word, as in "12::added", unless it's a port.
+  for part in address.split(':') {
+    if part.size > max_ipv6_part_size and not part.all(byte => byte.is_digit()) { return none }
   }
+
+  address.size
 }
 
 fn pointer_size(rest: [u8]) -> Int? {
@@ -117,7 +128,7 @@ fn address_size(rest: [u8]) -> Int? {
 // Returns the piece to hide at the start of `rest`, given the byte before it.
 fn hidden_piece(rest: [u8], previous: u8) -> Piece? {
   if color_size(rest) is some(size) { return Piece { kind: :color, bytes: rest[..size] } }
-  if path_ends.has(previous) and temp_path_size(rest) is some(size) {
+  if not path_bytes.has(previous) and temp_path_size(rest) is some(size) {
     return Piece { kind: :temp_path, bytes: rest[..size] }
   }
 

@@ -15,6 +15,7 @@ test "every kind of address is masked alike" {
     "efffffbfbaadaada",
     "10.0.0.12:5432",
     "::1",
+    "::1:54321",
     "fe80::1ff:fe23:4567:890a",
     "2001:0db8:85a3:0000:0000:8a2e:0370:7334",
     "0a:1b:2c:3d:4e:5f",
@@ -42,6 +43,25 @@ test "temporary paths are masked" {
 test "words and other paths are kept" {
   line = each("a defaced facade", "std::fs::read", "/etc/tmpfiles.d/a", "/src/attempt/a", "é ☃")
   expect mask(line) == line
+}
+
+test "a temporary path doesn't swallow the words that touch it" {
+  expect mask("open|/tmp/x|denied") == "open|<tmp>|denied"
+  expect mask("open\u{0}/tmp/x\u{0}denied") == "open\u{0}<tmp>\u{0}denied"
+  expect mask("无法打开/tmp/x7k2，权限不足") == "无法打开<tmp>，权限不足"
+  expect mask("can't open ‘/tmp/x’") == "can't open ‘<tmp>’"
+}
+
+test "a temporary path's folders needn't be ASCII" {
+  expect mask("lost /tmp/pytest-of-josé/qWeRt/out.db again") == "lost <tmp> again"
+  expect mask(`lost C:\Users\José\Temp\qWeRt`) == `lost C:\Users\José<tmp>`
+}
+
+test "a word isn't hidden as part of an address" {
+  expect mask("step 12::added") == "step <n>::added"
+  expect mask("in Cafe1::Add::Feed") == "in Cafe<n>::Add::Feed"
+  expect mask("undefaced1234 deadbeef01s") == "undefaced<n> deadbeef<n>s"
+  expect mask("aa:bb:cc:dd:ee:faults") == "aa:bb:cc:dd:ee:faults"
 }
 
 test "words that aren't UTF-8 aren't masked alike" {
