@@ -1,6 +1,8 @@
 // Hides the parts of an output line that change from run to run, so that lines can be compared.
 import system
 
+part masking_rules
+
 table Kind  | mask: Str {
   literal   | ""
   number    | "<n>"  // Addresses too, since some can't be told from numbers.
@@ -39,6 +41,8 @@ fn is_in(line: [u8], at: Int, set: AsciiSet) -> Bool {
 // Each function below returns the size of what it looks for, if `rest` begins with that.
 
 fn color_size(rest: [u8]) -> Int? {
+  claim if result is some(size) { 0 < size <= rest.size and is_color(rest[..size]) }
+
   if not rest.starts_with("\u{1b}[") { return none }
   end = rest.skip(2, color_parameters)
   if rest.get(end) is some(final) and final.is_letter() { end + 1 } else { none }
@@ -47,6 +51,8 @@ fn color_size(rest: [u8]) -> Int? {
 // Chinese and Japanese put no blank between a path and the words around it. So a path begins and
 // ends with ASCII, and only the folders below the temporary one may have other letters.
 fn temp_path_size(rest: [u8]) -> Int? {
+  claim if result is some(size) { 0 < size <= rest.size and is_temp_path(rest[..size]) }
+
   start = rest[..rest.skip(0, path_bytes)]
   if not start.has('/') and not start.has('\\') { return none }
   plain = concat(["/", start.lower_ascii().replace("\\", "/")])
@@ -58,6 +64,12 @@ fn temp_path_size(rest: [u8]) -> Int? {
 
 // In a shape, x stands for any hexadecimal digit.
 fn shape_size(rest: [u8], shape: Str) -> Int? {
+  claim if result is some(size) {
+    size == shape.size and size <= rest.size and every at in 0..size {
+      if shape[at] == 'x' { is_hex(rest[at]) } else { rest[at] == shape[at] }
+    }
+  }
+
   for at, expected in shape.bytes {
     byte = try rest.get(at)
     is_match = if expected == 'x' { hex_digits.has(byte) } else { byte == expected }
@@ -68,6 +80,8 @@ fn shape_size(rest: [u8], shape: Str) -> Int? {
 }
 
 fn ipv6_size(rest: [u8]) -> Int? {
+  claim if result is some(size) { 0 < size <= rest.size and is_ipv6(rest[..size]) }
+
   run = rest[..rest.first_items(max_ipv6_size).skip(0, hex_and_colons)]
   if is_in_word(rest, run.size) or not run.any(byte => byte.is_digit()) { return none }
   address = run.strip_suffix(":") else run
@@ -82,6 +96,8 @@ fn ipv6_size(rest: [u8]) -> Int? {
 }
 
 fn pointer_size(rest: [u8]) -> Int? {
+  claim if result is some(size) { 0 < size <= rest.size and is_pointer(rest[..size]) }
+
   if not rest.first_items(2).equals_no_case_ascii("0x") { return none }
   end = rest.skip(2, hex_digits)
   if end > 2 { end } else { none }
@@ -89,6 +105,8 @@ fn pointer_size(rest: [u8]) -> Int? {
 
 // A hash, or an address without its 0x. The shortest need a digit, so that "defaced" stays a word.
 fn hash_size(rest: [u8]) -> Int? {
+  claim if result is some(size) { 0 < size <= rest.size and is_hash(rest[..size]) }
+
   word = rest[..rest.skip(0, hex_digits)]
   if word.size < min_hash_size or is_in_word(rest, word.size) { return none }
   if word.size == min_hash_size and word.all(byte => byte.is_letter()) { return none }
@@ -97,6 +115,8 @@ fn hash_size(rest: [u8]) -> Int? {
 
 // Digits, with any that are joined to them, as in 1.5, 10.0.0.1:80 or 2027-01-07T03:00:00.
 fn number_size(rest: [u8]) -> Int? {
+  claim if result is some(size) { 0 < size <= rest.size and is_unsigned(rest[..size]) }
+
   if not is_in(rest, 0, digits) { return none }
   var end = rest.skip(0, digits)
   while is_in(rest, end, number_joiners) and is_in(rest, end + 1, digits) {
@@ -108,6 +128,10 @@ fn number_size(rest: [u8]) -> Int? {
 
 // What can only begin a word: an address or a negative number.
 fn word_size(rest: [u8]) -> Int? {
+  claim if result is some(size) {
+    0 < size <= rest.size and (is_number(rest[..size]) or is_address(rest[..size]))
+  }
+
   if rest.strip_prefix("-") is some(unsigned) {
     // The 1 of "job--1f3a9c2e" begins a hash.
     if address_size(unsigned) is not none { return none }
@@ -118,6 +142,8 @@ fn word_size(rest: [u8]) -> Int? {
 }
 
 fn address_size(rest: [u8]) -> Int? {
+  claim if result is some(size) { 0 < size <= rest.size and is_address(rest[..size]) }
+
   pointer_size(rest)
     else shape_size(rest, uuid_shape)
     else shape_size(rest, mac_shape)
@@ -127,6 +153,15 @@ fn address_size(rest: [u8]) -> Int? {
 
 // Returns the piece to hide at the start of `rest`, given the byte before it.
 fn hidden_piece(rest: [u8], previous: u8) -> Piece? {
+  claim if result is some(piece) {
+    piece.kind is not :literal
+      and is_rightly_cut(piece)
+      and 0 < piece.bytes.size <= rest.size
+      and piece.bytes == rest[..piece.bytes.size]
+  } else {
+    rest.size == 0 or not rest[0].is_digit()
+  }
+
   if color_size(rest) is some(size) { return Piece { kind: :color, bytes: rest[..size] } }
   if not path_bytes.has(previous) and temp_path_size(rest) is some(size) {
     return Piece { kind: :temp_path, bytes: rest[..size] }
@@ -140,8 +175,16 @@ fn hidden_piece(rest: [u8], previous: u8) -> Piece? {
 
 // Cuts a line into pieces that add up to the whole of it.
 fn pieces(line: [u8]) -> List<Piece> {
+  claim result.flat_map(piece => piece.bytes) == line
+  claim every piece in result { is_rightly_cut(piece) }
+
   var found = List<Piece>(), literal_start = 0, at = 0, previous: u8 = ' '
   while at < line.size {
+    invariant 0 <= literal_start <= at <= line.size
+    invariant found.flat_map(piece => piece.bytes) == line[..literal_start]
+    invariant every earlier in found { is_rightly_cut(earlier) }
+    invariant every kept in literal_start..at { not line[kept].is_digit() }
+
     piece = hidden_piece(line[at..], previous) else {
       previous = line[at]
       at += 1
@@ -171,10 +214,19 @@ fn Piece.has_letters(self) -> Bool {
 
 // Returns none for a line that says nothing once it's masked, such as "=====" or "12:00:01".
 fn mask(line: [u8]) -> Text? {
+  claim (result is not none) == any piece in pieces(line) { shows_a_letter(piece) }
+
+  // Each hidden piece becomes its mask, and all the other bytes are kept, in their order.
+  claim if result is some(text) {
+    system.unescaped_name(text) == pieces(line).flat_map(piece => shown(piece)).trim()
+  }
+
   parts = pieces(line)
   if not parts.any(piece => piece.has_letters()) { return none }
   var masked = List<u8>()
-  for piece in parts {
+  for done, piece in parts {
+    invariant masked == parts[..done].flat_map(earlier => shown(earlier))
+
     masked.extend(if piece.kind is :literal { piece.bytes } else { piece.kind.mask.bytes })
   }
 
@@ -188,8 +240,27 @@ fn lines(output: [u8]) -> List<[u8]> { output.split_where(byte => line_ends.has(
 
 // Returns an output's masked lines, each once, in the order in which they first appear.
 pub fn masked_lines(output: [u8]) -> List<Text> {
+  spec printed = output.split_where(byte => byte is '\r' | '\n')
+  claim every text in result {
+    any line in printed { mask(line) == text }
+  }
+
+  claim every line in printed {
+    if mask(line) is some(text) { result.has(text) }
+  }
+
   var masked = Set<Text>()
-  for line in lines(output) {
+  all = lines(output)
+  prove identical(all, printed)
+  for done, line in all {
+    invariant every text in masked {
+      any at in 0..done { mask(all[at]) == text }
+    }
+
+    invariant every at in 0..done {
+      if mask(all[at]) is some(text) { masked.has(text) }
+    }
+
     if mask(line) is some(text) { masked.add(text) }
   }
 

@@ -1,0 +1,171 @@
+// What masking may hide. This is for the claims, and uses none of the code's helpers or constants,
+// so that a slip in those can't change it.
+part of masking
+
+spec fn is_hex(byte: u8) -> Bool { byte is '0'..='9' | 'a'..='f' | 'A'..='F' }
+
+spec fn is_all_digits(bytes: [u8]) -> Bool {
+  every byte in bytes { byte.is_digit() }
+}
+
+spec fn has_digit(bytes: [u8]) -> Bool {
+  any byte in bytes { byte.is_digit() }
+}
+
+// Digits, with a single mark between any two of them.
+spec fn is_unsigned(bytes: [u8]) -> Bool {
+  bytes.size > 0 and bytes[0].is_digit() and every at in 0..bytes.size {
+    bytes[at].is_digit()
+      or (bytes[at] is '.' | ',' | ':' | '-' | '/' | 'T'
+        and at + 1 < bytes.size
+        and bytes[at + 1].is_digit())
+  }
+}
+
+spec fn is_number(bytes: [u8]) -> Bool {
+  is_unsigned(bytes) or (bytes.size > 0 and bytes[0] == '-' and is_unsigned(bytes[1..]))
+}
+
+spec fn is_pointer(bytes: [u8]) -> Bool {
+  bytes.size > 2
+    and bytes[0] == '0'
+    and bytes[1] is 'x' | 'X'
+    and every at in 2..bytes.size { is_hex(bytes[at]) }
+}
+
+spec fn is_uuid(bytes: [u8]) -> Bool {
+  bytes.size == 36 and every at in 0..36 {
+    if at is 8 | 13 | 18 | 23 { bytes[at] == '-' } else { is_hex(bytes[at]) }
+  }
+}
+
+spec fn is_mac(bytes: [u8]) -> Bool {
+  bytes.size == 17 and every at in 0..17 {
+    if at is 2 | 5 | 8 | 11 | 14 { bytes[at] == ':' } else { is_hex(bytes[at]) }
+  }
+}
+
+spec fn is_ipv6(bytes: [u8]) -> Bool {
+  has_digit(bytes)
+    and (bytes.contains("::") or bytes.count(byte => byte == ':') == 7)
+    and (every byte in bytes { is_hex(byte) or byte == ':' })
+    and every part in bytes.parts(':') { part.size <= 4 or is_all_digits(part) }
+}
+
+spec fn is_hash(bytes: [u8]) -> Bool {
+  (bytes.size > 7 or (bytes.size == 7 and has_digit(bytes)))
+    and every byte in bytes { is_hex(byte) }
+}
+
+spec fn is_address(bytes: [u8]) -> Bool {
+  is_pointer(bytes) or is_uuid(bytes) or is_mac(bytes) or is_ipv6(bytes) or is_hash(bytes)
+}
+
+spec fn has_temp_folder(path: [u8]) -> Bool {
+  plain = "/".bytes + path.lower_ascii().replace("\\", "/")
+  plain.contains("/tmp/")
+    or plain.contains("/temp/")
+    or plain.contains("/var/folders/")
+    or plain.contains("/dev/shm/")
+}
+
+spec fn ends_a_path(byte: u8) -> Bool {
+  byte <= ' '
+    or byte is '"' | '\'' | '`' | '(' | ')' | '[' | ']' | '{' | '}' | '<' | '>' | ',' | ';' | ':'
+      | '=' | '|'
+}
+
+// It's one word. It's ASCII as far as the temporary folder, and from its last slash on.
+spec fn is_temp_path(bytes: [u8]) -> Bool {
+  (every byte in bytes { not ends_a_path(byte) })
+    and (any end in 1..=bytes.size {
+      has_temp_folder(bytes[..end]) and every at in 0..end { bytes[at] < 0x80 }
+    })
+    and any slash in 0..bytes.size {
+      bytes[slash] is '/' | '\\' and every at in slash..bytes.size { bytes[at] < 0x80 }
+    }
+}
+
+// An escape sequence such as ESC [ 1 ; 31 m.
+spec fn is_color(bytes: [u8]) -> Bool {
+  bytes.size >= 3
+    and bytes[0] == 0x1b
+    and bytes[1] == '['
+    and bytes[bytes.size - 1].is_letter()
+    and every at in 2..bytes.size - 1 { bytes[at].is_digit() or bytes[at] == ';' }
+}
+
+// What's hidden is what its kind says, and no digit is left showing.
+spec fn is_rightly_cut(piece: Piece) -> Bool {
+  match piece.kind {
+    :literal => not has_digit(piece.bytes)
+    :number => is_number(piece.bytes) or is_address(piece.bytes)
+    :temp_path => is_temp_path(piece.bytes)
+    :color => is_color(piece.bytes)
+  }
+}
+
+spec fn shown(piece: Piece) -> [u8] {
+  match piece.kind {
+    :literal => piece.bytes
+    :number => "<n>".bytes
+    :temp_path => "<tmp>".bytes
+    :color => []
+  }
+}
+
+spec fn shows_a_letter(piece: Piece) -> Bool {
+  piece.kind is :literal and any byte in piece.bytes { byte.is_letter() or byte >= 0x80 }
+}
+
+// A letter that's in no number or address, and isn't the n of <n>.
+spec fn is_telling(byte: u8) -> Bool {
+  byte >= 0x80 or (byte.is_letter() and not is_hex(byte) and byte is not 'x' | 'X' | 'T' | 'n')
+}
+
+spec fn telling_letters(bytes: [u8]) -> [u8] { bytes.filter(byte => is_telling(byte)) }
+
+spec fn has_no_path_or_color(bytes: [u8]) -> Bool {
+  every byte in bytes { byte is not '/' | '\\' | 0x1b }
+}
+
+// The harm that masking mustn't do, whatever counts as a number or an address: lines whose words
+// differ never count as the same line.
+pub proof fn different_words_are_not_masked_alike(line: [u8], other: [u8]) {
+  require has_no_path_or_color(line), has_no_path_or_color(other)
+  claim if mask(line) is some(text) and mask(other) == text {
+    telling_letters(line) == telling_letters(other)
+  }
+
+  pieces_keep_letters(pieces(line))
+  pieces_keep_letters(pieces(other))
+  trim_keeps_letters(pieces(line).flat_map(piece => shown(piece)))
+  trim_keeps_letters(pieces(other).flat_map(piece => shown(piece)))
+}
+
+proof fn piece_keeps_letters(piece: Piece) {
+  require is_rightly_cut(piece), has_no_path_or_color(piece.bytes)
+  claim telling_letters(shown(piece)) == telling_letters(piece.bytes)
+
+  if piece.kind is :number {
+    prove every byte in piece.bytes { not is_telling(byte) }
+  }
+}
+
+proof fn pieces_keep_letters(parts: [Piece]) {
+  require every piece in parts { is_rightly_cut(piece) }
+  require has_no_path_or_color(parts.flat_map(piece => piece.bytes))
+  claim telling_letters(parts.flat_map(piece => shown(piece)))
+    == telling_letters(parts.flat_map(piece => piece.bytes))
+
+  if parts.last() is some(last) {
+    prove parts.flat_map(piece => piece.bytes)
+      == parts[..parts.size - 1].flat_map(piece => piece.bytes) + last.bytes
+    pieces_keep_letters(parts[..parts.size - 1])
+    piece_keeps_letters(last)
+  }
+}
+
+proof fn trim_keeps_letters(bytes: [u8]) {
+  claim telling_letters(bytes.trim()) == telling_letters(bytes)
+}
