@@ -5,7 +5,6 @@ import system
 import ./editor
 import ./storage
 import ./known_issues
-import ./matching
 import ./report
 import ./triage
 
@@ -75,7 +74,6 @@ fn main() -> u8 {
       io.Error(error) => report_error(2, error.unquoted())
       storage.InvalidKnownFile(file) =>
         report_error(2, "{file.name}:{file.line_number}: expected TICKET: signature")
-      matching.TooManySignatures(_) => report_error(2, "the signatures are too large to search for")
       NoSuchGroup(missing) => report_error(
         2,
         "there's no group {missing.number}: found {missing.count.with_noun("group", "groups")}",

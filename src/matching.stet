@@ -7,8 +7,6 @@ pub data Failure { name: Text, output: List<u8> }
 // The position of the winning entry among the known issues, or none for an unmatched failure.
 pub type Label = Size?
 
-pub data TooManySignatures {}
-
 spec fn length(entry: Entry) -> Int { entry.signature.char_count() }
 
 spec fn occurs(entry: Entry, output: [u8]) -> Bool { output.contains(entry.signature.bytes) }
@@ -47,14 +45,30 @@ spec fn is_first_needle(index: Int?, needles: [[u8]], output: [u8]) -> Bool {
 
 // Returns, for each failure, the lowest index of any needle that occurs in its output.
 fn first_needles(needles: [[u8]], failures: [Failure]) -> List<Int?> {
-  claim if succeeds {
-    result.size == failures.size
-      and every i in 0..failures.size { is_first_needle(result[i], needles, failures[i].output) }
+  decreases needles.size
+  claim result.size == failures.size
+    and every i in 0..failures.size { is_first_needle(result[i], needles, failures[i].output) }
+
+  if search_in_one_pass(needles, failures) is some(firsts) { return firsts }
+  if needles.size <= 1 {
+    return failures.map(failure => needles.find_where(needle => failure.output.contains(needle)))
   }
 
-  searcher = multi_search.compile(needles, :first, ignore_case: false)
-    else fail TooManySignatures {}
+  half = needles.size / 2
+  early = first_needles(needles[..half], failures)
+  late = first_needles(needles[half..], failures)
+  List.filled_by(failures.size, i => early[i] else late[i].map(index => half + index))
+}
 
+// Does the same, but returns none if the needles are too large for one searcher. That takes
+// megabytes of them.
+fn search_in_one_pass(needles: [[u8]], failures: [Failure]) -> List<Int?>? {
+  claim if result is some(firsts) {
+    firsts.size == failures.size
+      and every i in 0..failures.size { is_first_needle(firsts[i], needles, failures[i].output) }
+  }
+
+  searcher = try multi_search.compile(needles, :first, ignore_case: false)
   var firsts = List<Int?>()
   for done, failure in failures {
     invariant firsts.size == done
@@ -85,10 +99,8 @@ fn first_needles(needles: [[u8]], failures: [Failure]) -> List<Int?> {
 
 // Returns each failure's label.
 pub fn label_all(entries: [Entry], failures: [Failure]) -> List<Label> {
-  claim if succeeds {
-    result.size == failures.size
-      and every i in 0..failures.size { is_right_label(result[i], entries, failures[i].output) }
-  }
+  claim result.size == failures.size
+    and every i in 0..failures.size { is_right_label(result[i], entries, failures[i].output) }
 
   order = by_precedence(entries)
   needles = order.map(position => entries[position].signature.bytes)

@@ -56,3 +56,15 @@ test "agrees with trying each signature in turn" (words: List<Word>, letters: Li
 
   expect label(signatures.map(signature => signature[..]), output) == expected
 }
+
+// The searcher refuses an empty needle, just as it does needles that are too large.
+test "needles that one searcher can't hold are searched for in parts" (
+  words: List<Word?>,
+  letters: List<Letter>,
+) {
+  needles = words.map(word => spell(word else []))
+  output = spell(letters)
+  failures = [Failure { name: "test", output: output.bytes }]
+  expect first_needles(needles.map(needle => needle.bytes), failures)
+    == [needles.find_where(needle => output.contains(needle))]
+}

@@ -52,62 +52,53 @@ fn most_telling_first(lines: [Text], holder_counts: Map<Str, Int>) -> List<Text>
 }
 
 pub fn run(entries: [Entry], failures: [Failure]) -> Triage {
+  // Any signatures and any outputs get an answer.
+  claim never fails
+
   // Each failure has the longest, earliest signature that occurs in its output, if any does.
-  claim if succeeds {
-    result.labels.size == failures.size and every index, failure in failures {
-      matching.is_right_label(result.labels[index], entries, failure.output)
-    }
+  claim result.labels.size == failures.size and every index, failure in failures {
+    matching.is_right_label(result.labels[index], entries, failure.output)
   }
 
   // A failure is in a group if it's unmatched, and only then.
-  claim if succeeds {
-    every index, label in result.labels {
-      (label is none) == any group in result.groups { group.members.has(index) }
-    }
+  claim every index, label in result.labels {
+    (label is none) == any group in result.groups { group.members.has(index) }
   }
 
   // No failure is in two groups.
-  claim if succeeds {
-    every i, group in result.groups {
-      every j, other in result.groups {
-        if i != j {
-          every member in group.members { not other.members.has(member) }
-        }
+  claim every i, group in result.groups {
+    every j, other in result.groups {
+      if i != j {
+        every member in group.members { not other.members.has(member) }
       }
     }
   }
 
   // No group is empty, or lists a failure twice.
-  claim if succeeds {
-    every group in result.groups {
-      group.members.size > 0 and group.members.all_distinct(member => member)
-    }
+  claim every group in result.groups {
+    group.members.size > 0 and group.members.all_distinct(member => member)
   }
 
   // Unmatched failures with the same masked lines, in any order, are in the same group.
-  claim if succeeds {
-    every group in result.groups {
-      every member in group.members {
-        every index, other in failures {
-          if result.labels[index] is none
-              and grouping.are_alike(
-                masking.masked_lines(failures[member].output),
-                masking.masked_lines(other.output),
-              ) {
-            group.members.has(index)
-          }
+  claim every group in result.groups {
+    every member in group.members {
+      every index, other in failures {
+        if result.labels[index] is none
+            and grouping.are_alike(
+              masking.masked_lines(failures[member].output),
+              masking.masked_lines(other.output),
+            ) {
+          group.members.has(index)
         }
       }
     }
   }
 
   // A group of two or more has a shared line, and every member really has each shared line.
-  claim if succeeds {
-    every group in result.groups {
-      (if group.members.size > 1 { group.shared.size > 0 }) and every member in group.members {
-        0 <= member < failures.size
-          and every line in group.shared { masking.masked_lines(failures[member].output).has(line) }
-      }
+  claim every group in result.groups {
+    (if group.members.size > 1 { group.shared.size > 0 }) and every member in group.members {
+      0 <= member < failures.size
+        and every line in group.shared { masking.masked_lines(failures[member].output).has(line) }
     }
   }
 
