@@ -11,9 +11,25 @@ pub data Group { members: Members, shared: List<Text> }
 pub data Triage { labels: List<Label>, groups: List<Group> }
 
 fn count_holders(samples: [Sample]) -> Map<Str, Int> {
+  claim every sample in samples {
+    every line in sample.lines { result.has(line) }
+  }
+
   var counts = Map<Str, Int>()
-  for sample in samples {
-    for line in sample.lines { counts.increment(line) }
+  for done, sample in samples {
+    invariant every at in 0..done {
+      every line in samples[at].lines { counts.has(line) }
+    }
+
+    for seen, line in sample.lines {
+      invariant every at in 0..done {
+        every earlier in samples[at].lines { counts.has(earlier) }
+      }
+
+      invariant every at in 0..seen { counts.has(sample.lines[at]) }
+
+      counts.increment(line)
+    }
   }
 
   counts
@@ -43,6 +59,7 @@ fn shared_lines(members: [Int], samples: [Sample]) -> List<Text> {
 // A line tells more if fewer failures outside the group have it, and then if it looks like an
 // error.
 fn most_telling_first(lines: [Text], holder_counts: Map<Str, Int>) -> List<Text> {
+  proved require every line in lines { holder_counts.has(line) }
   claim result.size == lines.size and every line in result { lines.has(line) }
 
   lines
@@ -52,8 +69,15 @@ fn most_telling_first(lines: [Text], holder_counts: Map<Str, Int>) -> List<Text>
 }
 
 pub fn run(entries: [Entry], failures: [Failure]) -> Triage {
-  // Any signatures and any outputs get an answer.
+  // Any signatures and any outputs get an answer. The search recurses by halves, so it's shallow,
+  // and the choice of anchors is only tested.
   claim never fails
+  claim never panics except [
+    "deep recursion",
+    anchors.choose,
+    anchors.index_lines,
+    anchors.LineUse.score,
+  ]
 
   // Each failure has the longest, earliest signature that occurs in its output, if any does.
   claim result.labels.size == failures.size and every index, failure in failures {
@@ -103,6 +127,11 @@ pub fn run(entries: [Entry], failures: [Failure]) -> Triage {
   }
 
   labels = matching.label_all(entries, failures)
+  prove labels.size == failures.size
+  prove every label in labels {
+    if label is some(position) { position < entries.size }
+  }
+
   samples = List.filled_by(failures.size, index => Sample {
     lines: masking.masked_lines(failures[index].output),
     ticket: labels[index].map(position => entries[position].ticket),
