@@ -15,6 +15,7 @@
 
 ## Other rules
 - A ticket's name is one word. Blanks around a signature aren't part of it, and its case matters.
+- A byte-order mark at the start of any line of the known issues or a draft is ignored.
 - A line that begins with `#` is a comment, unless a digit follows, as in `#1234: out of memory`.
 - The known issues must exist and be UTF-8. One malformed line, or one output that can't be read, stops the run, so that no report is silently incomplete.
 - Folders are read with their subfolders. Hidden files and folders in them, and the known issues' own file, are skipped. A link that leads out of its folder is refused. A path that's given twice with the same spelling counts once.

@@ -1,11 +1,22 @@
 // The file of known issues. Each line is `TICKET: signature`, a comment or blank, and the order of
 // the lines is the order in which the signatures were registered.
 
-// The start of a line, before its colon.
-pub type Ticket = Text where not it.is_empty()
+const byte_order_mark = "\u{feff}"
+
+// The start of a line, before its colon. These two types allow only what reads back unchanged.
+pub type Ticket = Text where is_ticket(it)
 
 // An empty signature would occur in every output.
-pub type Signature = Text where not it.is_empty()
+pub type Signature = Text where not it.is_empty() and not it.has('\n') and it == it.trim()
+
+const blanks = ascii_set(" \t\n\r\u{c}")
+
+fn is_ticket(name: Str) -> Bool {
+  not name.is_empty()
+    and name.find_in(blanks) is none
+    and not is_comment(name)
+    and not name.starts_with(byte_order_mark)
+}
 
 pub data Entry { ticket: Ticket, signature: Signature }
 
@@ -20,17 +31,24 @@ fn is_comment(line: Str) -> Bool {
 }
 
 fn parse_entry(line: Str) -> Entry? {
-  first_word = try line.words().first()
+  first_word = line[..line.find_in(blanks) else line.size]
   ticket = try Ticket.of(try first_word.strip_suffix(":"))
   signature = try Signature.of(line[first_word.size..].trim())
   Entry { ticket, signature }
 }
 
+// A byte-order mark is dropped from any line, so that a line means the same wherever it stands.
+fn trimmed(line: Str) -> Str {
+  var rest = line.trim()
+  while rest.strip_prefix(byte_order_mark) is some(after) { rest = after.trim() }
+  rest
+}
+
 // Returns the entries in the order in which they were registered.
 pub fn parse(text: Str) -> List<Entry> {
   var entries = List<Entry>()
-  for index, untrimmed in text.trim_prefix("\u{feff}").lines() {
-    line = untrimmed.trim()
+  for index, untrimmed in text.split('\n').list() {
+    line = trimmed(untrimmed)
     if line.is_empty() or is_comment(line) { continue }
     entry = parse_entry(line) else fail InvalidLine { number: index + 1, text: line }
     entries.push(entry)
