@@ -1,6 +1,8 @@
 // The file of known issues. Each line is `TICKET: signature`, a comment or blank, and the order of
 // the lines is the order in which the signatures were registered.
 
+part known_issues_format
+
 const byte_order_mark = "\u{feff}"
 
 // The start of a line, before its colon. These two types allow only what reads back unchanged.
@@ -31,6 +33,12 @@ fn is_comment(line: Str) -> Bool {
 }
 
 fn parse_entry(line: Str) -> Entry? {
+  proved require line.bytes == line.bytes.trim()
+    and not line.has('\n')
+    and not is_skipped(line.bytes)
+    and not line.starts_with(byte_order_mark)
+  claim if result is some(entry) { spells(line.bytes, entry) } else { not is_entry(line.bytes) }
+
   first_word = line[..line.find_in(blanks) else line.size]
   ticket = try Ticket.of(try first_word.strip_suffix(":"))
   signature = try Signature.of(line[first_word.size..].trim())
@@ -39,15 +47,30 @@ fn parse_entry(line: Str) -> Entry? {
 
 // A byte-order mark is dropped from any line, so that a line means the same wherever it stands.
 fn trimmed(line: Str) -> Str {
+  claim result.bytes == content(line.bytes)
+  claim result.bytes == result.bytes.trim() and not result.starts_with(byte_order_mark)
+  claim if not line.has('\n') { not result.has('\n') }
+
   var rest = line.trim()
-  while rest.strip_prefix(byte_order_mark) is some(after) { rest = after.trim() }
+  while rest.strip_prefix(byte_order_mark) is some(after) {
+    invariant content(rest.bytes) == content(line.bytes) and rest.bytes == rest.bytes.trim()
+    invariant if not line.has('\n') { not rest.has('\n') }
+
+    rest = after.trim()
+  }
+
   rest
 }
 
 // Returns the entries in the order in which they were registered.
 pub fn parse(text: Str) -> List<Entry> {
+  claim succeeds == is_valid(text.bytes)
+  claim if succeeds { registers(text.bytes, result) }
+
   var entries = List<Entry>()
   for index, untrimmed in text.split('\n').list() {
+    invariant spell_all(kept(text.bytes.parts('\n')[..index]), entries)
+
     line = trimmed(untrimmed)
     if line.is_empty() or is_comment(line) { continue }
     entry = parse_entry(line) else fail InvalidLine { number: index + 1, text: line }
