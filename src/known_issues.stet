@@ -83,6 +83,13 @@ pub fn parse(text: Str) -> List<Entry> {
 // The earlier entry would always win, so the later one would label nothing.
 pub data AlreadyRegistered { earlier: Entry }
 
+// The old entries come first, as they were. Then come the additions, and nothing else.
+pub spec fn extends(after: [Entry], before: [Entry], additions: [Entry]) -> Bool {
+  before.is_prefix_of(after)
+    and (every addition in additions { after.has(addition) })
+    and every at in before.size..after.size { additions.has(after[at]) }
+}
+
 // Returns the file's text with the additions at its end, apart from any that it has already.
 pub fn with_entries(text: Str, additions: [Entry]) -> Text {
   // What's registered stays as it is, and keeps its precedence.
@@ -93,18 +100,40 @@ pub fn with_entries(text: Str, additions: [Entry]) -> Text {
     }
   }
 
+  // The same goes for the entries, when the new text is read.
+  claim if succeeds { is_valid(text.bytes) and is_valid(result.bytes) }
+  claim if succeeds and parse(text) returns before and parse(result) returns after {
+    extends(after, before, additions)
+  }
+
+  // A sound file is always added to, unless another ticket has the signature.
+  claim if parse(text) returns before {
+    succeeds or any addition in additions {
+      any rival in before + additions {
+        rival.signature == addition.signature and rival.ticket != addition.ticket
+      }
+    }
+  }
+
   line_end = if text.contains("\r\n") { "\r\n" } else { "\n" }
   var entries = parse(text), updated = "{text}"
-  for addition in additions {
+  spec registered = entries
+  for done, addition in additions {
+    invariant registers(updated.bytes, entries) and extends(entries, registered, additions[..done])
+
     if entries.first_where(entry => entry.signature == addition.signature) is some(earlier) {
       if earlier.ticket == addition.ticket { continue }
       fail AlreadyRegistered { earlier }
     }
 
+    spec old_text = updated.bytes
     if not updated.is_empty() and not updated.ends_with("\n") { updated.add(line_end) }
+    proof ending_a_line_changes_nothing(old_text, line_end.bytes)
+    proof a_new_line_adds_its_entry(updated.bytes, entries, addition, line_end.bytes)
     updated.add("{addition.line()}{line_end}")
     entries.push(addition)
   }
 
+  proof entries_are_unique(updated.bytes, entries)
   updated
 }

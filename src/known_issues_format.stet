@@ -45,3 +45,88 @@ pub spec fn is_valid(text: [u8]) -> Bool {
 pub spec fn registers(text: [u8], entries: [Entry]) -> Bool {
   spell_all(entry_lines(text), entries)
 }
+
+spec fn is_line_end(bytes: [u8]) -> Bool { bytes == "\n" or bytes == "\r\n" }
+
+proof fn lines_join(above: [u8], below: [u8]) {
+  claim entry_lines(above + ['\n'] + below) == entry_lines(above) + entry_lines(below)
+
+  parts_join(above, '\n', below)
+}
+
+proof fn a_return_is_trimmed(line: [u8]) { claim (line + ['\r']).trim() == line.trim() }
+
+proof fn a_last_return_changes_nothing(text: [u8]) {
+  decreases text.size
+  claim entry_lines(text + ['\r']) == entry_lines(text)
+
+  if text.find('\n') is some(at) {
+    prove text == text[..at] + ['\n'] + text[at + 1..]
+    prove text + ['\r'] == text[..at] + ['\n'] + (text[at + 1..] + ['\r'])
+    lines_join(text[..at], text[at + 1..])
+    lines_join(text[..at], text[at + 1..] + ['\r'])
+    a_last_return_changes_nothing(text[at + 1..])
+  } else {
+    parts_one(text, '\n')
+    parts_one(text + ['\r'], '\n')
+    a_return_is_trimmed(text)
+    prove content(text + ['\r']) == content(text)
+  }
+}
+
+proof fn ending_a_line_changes_nothing(text: [u8], line_end: [u8]) {
+  require is_line_end(line_end)
+  claim entry_lines(text + line_end) == entry_lines(text)
+
+  prove entry_lines([]) == []
+
+  lines_join(text, [])
+  lines_join(text + ['\r'], [])
+  a_last_return_changes_nothing(text)
+  prove text + line_end == text + ['\n'] + [] or text + line_end == text + ['\r'] + ['\n'] + []
+}
+
+spec fn written(entry: Entry) -> [u8] { entry.ticket.bytes + ": ".bytes + entry.signature.bytes }
+
+proof fn an_entry_reads_back(entry: Entry) {
+  claim entry_lines(written(entry)) == [written(entry)] and spells(written(entry), entry)
+
+  spec line = written(entry)
+  spec end = entry.ticket.size + 1
+  parts_one(line, '\n')
+  prove line.trim() == line
+  prove not line.starts_with("\u{feff}")
+  prove content(line) == line
+  prove not is_skipped(line)
+  prove line[end] == ' '
+  prove line.word_end(0) == end
+  prove line[end..] == [' '] + entry.signature.bytes
+  prove line[end..].trim() == entry.signature.bytes
+}
+
+// This needs the text to end with a whole line. Otherwise the two lines would be glued together.
+proof fn a_new_line_adds_its_entry(text: [u8], entries: [Entry], entry: Entry, line_end: [u8]) {
+  require registers(text, entries), is_line_end(line_end)
+  require text.size == 0 or text[text.size - 1] == '\n'
+  claim registers(text + written(entry) + line_end, entries + [entry])
+
+  an_entry_reads_back(entry)
+  ending_a_line_changes_nothing(text + written(entry), line_end)
+  prove entry_lines([]) == []
+  if text.size > 0 {
+    spec above = text[..text.size - 1]
+    prove text == above + ['\n']
+    ending_a_line_changes_nothing(above, ['\n'])
+    lines_join(above, written(entry))
+  }
+
+  prove entry_lines(text + written(entry)) == entry_lines(text) + [written(entry)]
+}
+
+proof fn entries_are_unique(text: [u8], entries: [Entry]) {
+  require registers(text, entries)
+  claim is_valid(text)
+  claim every others: List<Entry> {
+    if registers(text, others) { others == entries }
+  }
+}
