@@ -2,6 +2,7 @@
 import cli
 import io
 import system
+import user
 import ./editor
 import ./storage
 import ./known_issues
@@ -25,6 +26,9 @@ type GroupNumber = Int where it >= 1
 Command is cli.Cli
 Draft is cli.Cli { group as "-g --group N" }
 
+// No command writes a file, except to register signatures or to hand a draft to the editor.
+claim never uses files except [files.read, storage.register, user.any_editor]
+
 type NoSuchGroup { number: Int, count: Int }
 
 fn print(text: Str) { io.with_stdout(add => add(text)) }
@@ -38,6 +42,13 @@ fn label(known: Path, outputs: [cli.File]) {
 }
 
 fn draft(known: Path, outputs: [cli.File], number: GroupNumber) {
+  // It registers just what the engineer drafted, and doesn't report success without doing so.
+  claim before storage.register(path, added) {
+    path == known and last editor.draft_entries returned drafted and drafted == added
+  }
+
+  claim if succeeds { storage.register returned _ }
+
   entries = storage.read_known(known)
   failures = storage.read_failures(outputs, known)
   before = triage.run(entries, failures)

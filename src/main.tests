@@ -126,11 +126,13 @@ test "output can't drive the terminal or flood it" with scenarios {
 }
 
 // Stands in for the shell that starts the editor. Each line of the file "edits" is `old>new`. It
-// makes the first replacement that applies, and fails if that leaves QUIT in the draft.
+// makes the first replacement that applies, and fails if that leaves QUIT in the draft. A file
+// "meanwhile" replaces the known issues, as if someone else had saved them.
 fn fake_editor() -> u8 {
   {
     path: Path = "{Env.get("APP_FILE") else panic("the shell is given the draft")}"
     text = io.read_text(path)
+    if io.exists("meanwhile") { io.rename("meanwhile", "known") }
     for line in io.read_text("edits").lines() {
       (from, some(to)) = line.cut('>') else panic("an edit has two sides")
       if not text.contains(from) { continue }
@@ -181,6 +183,39 @@ test "a draft is appended, and says which failures it labels" with scenarios {
   })
 }
 
+test "a draft doesn't change a last line that has no line end" with scenarios {
+  with_editor("TICKET>IO-4", () => {
+    write_file("known", "NET-1: refused")
+    expect run_command("draft known logs/d").exit_code == 0
+    expect read_file("known") == "NET-1: refused\nIO-4: lost the lock\n"
+  })
+}
+
+test "a draft is added to what someone else saved while the editor was open" with scenarios {
+  with_editor("TICKET>IO-4", () => {
+    write_file("meanwhile", "NEW-1: other")
+    expect run_command("draft known logs/d").exit_code == 0
+    expect read_file("known") == "NEW-1: other\nIO-4: lost the lock\n"
+  })
+}
+
+table Spoiled | contents: [u8]       | exit_code: Int | message: Str {
+  malformed   | "A-1: a\noops"       | 2              | "known:2: expected TICKET: signature"
+  not_utf8    | [0xff]               | 2              | "known: it isn't UTF-8 text"
+  taken       | "A-1: lost the lock" | 1              | "nothing was added: A-1 already has the signature lost the lock"
+}
+
+test "a file that can no longer be added to is left alone, and the draft is printed"
+    with scenarios {
+  case = each(Spoiled.all)
+  with_editor("TICKET>IO-4", () => {
+    write_file("meanwhile", case.contents)
+    expect run_command("draft known logs/d")
+      == refusal(case.exit_code, "drafted: IO-4: lost the lock\ntriage: {case.message}")
+    expect scenarios.read_file_bytes("known") == case.contents
+  })
+}
+
 test "another group can be chosen, if it exists" with scenarios {
   with_editor("TICKET>IO-4", () => {
     expect run_command("draft known logs -g 3") == refusal(2, "there's no group 3: found 2 groups")
@@ -201,6 +236,7 @@ table Failed      | edits: Str                | reason: Str {
   unchanged       | ""                        | "no signature was drafted"
   commented_out   | "TICKET: >#"              | "no signature was drafted"
   unnamed         | "TICKET: lost>TICKET:"    | "replace TICKET with the ticket's name"
+  not_an_entry    | "TICKET: lost>lost"       | "expected TICKET: signature, but found: lost the lock"
   never_occurring | "TICKET: lost>IO-4: lots" | "no failure in the group has this text: lots the lock"
 }
 

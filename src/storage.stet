@@ -16,7 +16,19 @@ pub fn read_known(path: Path) -> List<Entry> { parse_known(path, io.read_text(pa
 
 // Other runs wait their turn, and a crash leaves the old file or the new one.
 pub fn register(path: Path, additions: [Entry]) {
+  claim never uses files except [io.update]
+  claim if succeeds {
+    any io.update(updated, _, _, _) returned _ { updated == path }
+  }
+
   io.update(path, contents => {
+    // What's saved is built from what the file holds now, and not from what was read earlier.
+    claim if succeeds {
+      contents is some(saved)
+        and saved.utf8() is some(text)
+        and result == known_issues.with_entries(text, additions).bytes
+    }
+
     saved = contents else fail io.error(path, :missing)
     text = saved.utf8() else fail io.error(path, :not_utf8)
     updated = known_issues.with_entries(text, additions) catch known_issues.InvalidLine(line) {
