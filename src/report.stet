@@ -2,6 +2,7 @@
 import printf
 import ./known_issues { Entry }
 import ./matching { Failure }
+import ./sections { Section }
 import ./triage { Group, Triage }
 
 const shown_lines = 3
@@ -18,29 +19,24 @@ pub fn group_title(number: Int, group: Group) -> Text {
   "Group {number} ({group.members.size.with_noun("failure", "failures")})"
 }
 
-fn names(members: [Int], failures: [Failure]) -> List<Text> {
-  members.map(member => "  {failures[member].name}")
-}
-
-fn known_sections(entries: [Entry], failures: [Failure], triage: Triage) -> List<Text> {
-  by_label = List.filled_by(failures.size, index => index).group_by(index => triage.labels[index])
-  var lines = List<Text>()
-  for position, entry in entries {
-    members = by_label.get(position) else continue
-    lines.push(entry.line())
-    lines += names(members, failures)
-    lines.push("")
+fn heading_lines(heading: sections.Heading, entries: [Entry], groups: [Group]) -> List<Text> {
+  match heading {
+    :entry(position) => [entries[position].line()]
+    :group(position) => {
+      shared = groups[position].shared.first_items(shown_lines)
+      [group_title(position + 1, groups[position])] + shared.map(line => "  | {shortened(line)}")
+    }
   }
-
-  lines
 }
 
-fn group_section(number: Int, group: Group, failures: [Failure]) -> List<Text> {
-  var lines: List<Text> = [group_title(number, group)]
-  for line in group.shared.first_items(shown_lines) { lines.push("  | {shortened(line)}") }
-  lines += names(group.members, failures)
-  lines.push("")
-  lines
+fn section_lines(
+  section: Section,
+  entries: [Entry],
+  failures: [Failure],
+  triage: Triage,
+) -> List<Text> {
+  names = section.members.map(member => "  {failures[member].name}")
+  heading_lines(section.heading, entries, triage.groups) + names + [""]
 }
 
 fn summary(triage: Triage) -> Text {
@@ -58,10 +54,11 @@ fn summary(triage: Triage) -> Text {
 fn text_of(lines: [Text]) -> Text { lines.map(line => "{printable(line)}\n").join("") }
 
 pub fn render(entries: [Entry], failures: [Failure], triage: Triage) -> Text {
-  var lines = known_sections(entries, failures, triage)
-  for index, group in triage.groups { lines += group_section(index + 1, group, failures) }
-  lines.push(summary(triage))
-  text_of(lines)
+  proved require triage.is_consistent(entries.size)
+
+  lines = sections.of(triage, entries.size)
+    .flat_map(section => section_lines(section, entries, failures, triage))
+  text_of(lines + [summary(triage)])
 }
 
 // Lists the failures that each entry from `first_new` on labels. A new signature may be longer than

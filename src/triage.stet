@@ -10,6 +10,26 @@ pub data Group { members: Members, shared: List<Text> }
 
 pub data Triage { labels: List<Label>, groups: List<Group> }
 
+// What the report relies on, which follows from the claims of `run`.
+pub spec fn Triage.is_consistent(self, entry_count: Int) -> Bool {
+  (every failure, label in @labels {
+    if label is some(position) {
+      position < entry_count
+    } else {
+      any group in @groups { group.members.has(failure) }
+    }
+  })
+    and every i, group in @groups {
+      group.members.size > 0
+        and group.members.all_distinct(member => member)
+        and every member in group.members {
+          0 <= member < @labels.size
+            and @labels[member] is none
+            and every j, other in @groups { i == j or not other.members.has(member) }
+        }
+    }
+}
+
 fn count_holders(samples: [Sample]) -> Map<Str, Int> {
   claim every sample in samples {
     every line in sample.lines { result.has(line) }
