@@ -36,6 +36,18 @@ fn print(text: Str) { io.with_stdout(add => add(text)) }
 fn label(known: Path, outputs: [cli.File]) {
   claim never uses files except [files.read]
 
+  // It prints the report on what it read, and nothing else.
+  claim if succeeds {
+    any storage.read_known(path) returned known_entries {
+      any storage.read_failures(given, _) returned read {
+        path == known
+          and identical(given, outputs)
+          and io.printed()
+            == report.render(known_entries, read, triage.run(known_entries, read)).bytes
+      }
+    }
+  }
+
   entries = storage.read_known(known)
   failures = storage.read_failures(outputs, known)
   print(report.render(entries, failures, triage.run(entries, failures)))

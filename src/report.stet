@@ -9,7 +9,12 @@ const shown_lines = 3
 const shown_line_size = 200
 
 // Test output and file names could hold escape sequences, which a terminal would act on.
-pub fn printable(line: Str) -> Text { printf.replace_control_chars(line.replace("\t", " ")) }
+pub fn printable(line: Str) -> Text {
+  claim every byte in result.bytes { byte >= ' ' and byte != 127 }
+  claim result == line or line.has('\t') or line.chars.remaining().any(c => c.is_unsafe_to_print())
+
+  printf.replace_control_chars(line.replace("\t", " "))
+}
 
 pub fn shortened(line: Str) -> Text {
   if line.size > shown_line_size { "{line.first_bytes(shown_line_size)}…" } else { line }
@@ -20,6 +25,15 @@ pub fn group_title(number: Int, group: Group) -> Text {
 }
 
 fn heading_lines(heading: sections.Heading, entries: [Entry], groups: [Group]) -> List<Text> {
+  claim match heading {
+    :entry(at) => result.size == 1 and result[0] == "{entries[at].ticket}: {entries[at].signature}"
+    :group(at) => result.size == 1 + min(groups[at].shared.size, 3)
+      and result[0].starts_with("Group {at + 1} (")
+      and every row in 1..result.size {
+        result[row] == "  | {shortened(groups[at].shared[row - 1])}"
+      }
+  }
+
   match heading {
     :entry(position) => [entries[position].line()]
     :group(position) => {
@@ -35,6 +49,15 @@ fn section_lines(
   failures: [Failure],
   triage: Triage,
 ) -> List<Text> {
+  // The heading, a line with each member's name, a blank line, and nothing else.
+  spec above = heading_lines(section.heading, entries, triage.groups)
+  claim result.size == above.size + section.members.size + 1
+    and above.is_prefix_of(result)
+    and result[result.size - 1] == ""
+  claim every row, member in section.members {
+    result[above.size + row] == "  {failures[member].name}"
+  }
+
   names = section.members.map(member => "  {failures[member].name}")
   heading_lines(section.heading, entries, triage.groups) + names + [""]
 }
@@ -51,10 +74,51 @@ fn summary(triage: Triage) -> Text {
   }
 }
 
-fn text_of(lines: [Text]) -> Text { lines.map(line => "{printable(line)}\n").join("") }
+fn text_of(lines: [Text]) -> Text {
+  // Whatever a name or an output holds, it can't break a line in two, and so pass for a heading.
+  claim result.bytes.parts('\n').size == lines.size + 1
+    and every row, line in lines { result.bytes.parts('\n')[row] == printable(line).bytes }
+  claim result.bytes.parts('\n')[lines.size] == []
+
+  var text = ""
+  for done, line in lines {
+    invariant text.bytes.parts('\n').size == done + 1 and text.bytes.parts('\n')[done] == []
+    invariant every row in 0..done { text.bytes.parts('\n')[row] == printable(lines[row]).bytes }
+
+    proof a_line_is_added(text.bytes, printable(line).bytes)
+    text += "{printable(line)}\n"
+  }
+
+  text
+}
+
+proof fn a_line_is_added(text: [u8], line: [u8]) {
+  spec rows = text.parts('\n')
+
+  require rows.last() == [], not line.has('\n')
+
+  claim (text + line + ['\n']).parts('\n') == rows[..rows.size - 1] + [line, []]
+
+  parts_join(line, '\n', [])
+  if text.find_last('\n') is some(at) {
+    prove text == text[..at] + ['\n'] + text[at + 1..]
+    parts_join(text[..at], '\n', text[at + 1..])
+    prove text + line + ['\n'] == text[..at] + ['\n'] + (line + ['\n'] + [])
+    parts_join(text[..at], '\n', line + ['\n'] + [])
+  } else {
+    parts_one(text, '\n')
+  }
+}
 
 pub fn render(entries: [Entry], failures: [Failure], triage: Triage) -> Text {
   proved require triage.is_consistent(entries.size)
+
+  // It's every section, once, and then the summary.
+  claim result == text_of(
+    sections.of(triage, entries.size)
+        .flat_map(section => section_lines(section, entries, failures, triage))
+      + [summary(triage)]
+  )
 
   lines = sections.of(triage, entries.size)
     .flat_map(section => section_lines(section, entries, failures, triage))

@@ -12,7 +12,15 @@ fn parse_known(path: Path, text: Str) -> List<Entry> {
   }
 }
 
-pub fn read_known(path: Path) -> List<Entry> { parse_known(path, io.read_text(path)) }
+pub fn read_known(path: Path) -> List<Entry> {
+  claim if succeeds {
+    any io.read_text(from, _) returned text {
+      from == path and known_issues.registers(text.bytes, result)
+    }
+  }
+
+  parse_known(path, io.read_text(path))
+}
 
 // Other runs wait their turn, and a crash leaves the old file or the new one.
 pub fn register(path: Path, additions: [Entry]) {
