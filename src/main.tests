@@ -117,6 +117,117 @@ test "failures with the same lines in another order are one group" with scenario
   })
 }
 
+// What a test may print, and how that's masked. The signatures overlap, and tie in length.
+table Printed  | text: Str        | masked: Str {
+  banner       | "RUN 1"          | "RUN <n>"
+  other_banner | "RUN 22"         | "RUN <n>"
+  disk         | "disk in /tmp/a" | "disk in <tmp>"
+  full_disk    | "disk full"      | "disk full"
+  lock         | "lock at 0x1f"   | "lock at <n>"
+  panic        | "panic: no key"  | "panic: no key"
+  rule         | "====="          | ""
+}
+
+table Registered | signature: Str {
+  disk           | "disk"
+  full           | "full"
+  lock           | "lock"
+  disk_full      | "disk full"
+}
+
+type Night = List<List<Printed>> where 1 <= it.size <= 8
+type Issues = List<Registered> where it.size <= 3
+
+fn output_of(lines: [Printed]) -> Text { lines.map(line => line.text).join("\n") }
+
+fn masked_set(lines: [Printed]) -> Set<Text> {
+  Set.of(lines.filter(line => line is not :rule).map(line => "{line.masked}"))
+}
+
+// Returns the line of the known issues that should label the output.
+fn expected_heading(issues: [Registered], output: Str) -> Text? {
+  var heading: Text? = none, longest = 0
+  for number, issue in issues {
+    if issue.signature.size > longest and output.contains(issue.signature) {
+      (heading, longest) = ("T-{number}: {issue.signature}", issue.signature.size)
+    }
+  }
+
+  heading
+}
+
+data Block { heading: Text, shown: List<Text> = [], members: List<Int> = [] }
+
+// Reads a report on the files night/0, night/1 and so on. Its last block is the summary.
+fn blocks_of(report: Str) -> List<Block> {
+  report.split_text("\n\n").map(text => {
+    lines = text.lines()
+    var block = Block { heading: lines[0] }
+    for line in lines[1..] {
+      if line.strip_prefix("  | ") is some(shown) {
+        block.shown.push(shown)
+      } else {
+        block.members.push(line.trim_prefix("  night/").to_int() else panic("unexpected: {line}"))
+      }
+    }
+
+    block
+  })
+}
+
+test "the report has each failure once, under its own signature or group" (
+  issues: Issues,
+  night: Night,
+) with scenarios {
+  with_tool(() => {
+    write_file(
+      "known",
+      List.filled_by(issues.size, at => "T-{at}: {issues[at].signature}\n").join(""),
+    )
+    for index, lines in night { write_file("night/{index}", output_of(lines)) }
+    result = run_command("label known night")
+    expect result.exit_code == 0 and result.stderr == ""
+
+    var blocks = blocks_of(result.stdout)
+    summary = blocks.pop() else panic("a report has a summary")
+    expect blocks.flat_map(block => block.members).sorted() == List.filled_by(night.size, at => at)
+
+    headings = night.map(lines => expected_heading(issues, output_of(lines)))
+    groups = blocks.filter(block => block.heading.starts_with("Group "))
+    for block in blocks {
+      label = if groups.has(block) { none } else { block.heading }
+      expect block.members.all(member => headings[member] == label)
+    }
+
+    for index, group in groups {
+      expect group.heading == "Group {index + 1} ({group.members.size.with_noun("failure")})"
+      first = masked_set(night[group.members[0]])
+      shared =
+        first.filter(line => group.members.all(member => masked_set(night[member]).has(line)))
+      expect group.shown.size == min(shared.size, 3) and group.shown.all(line => shared.has(line))
+      expect group.members.size == 1 or shared.size > 0
+      for other, lines in night {
+        is_alike = headings[other] is none and first.size > 0 and masked_set(lines) == first
+        expect not is_alike or group.members.has(other)
+      }
+    }
+
+    unmatched = headings.count(heading => heading is none)
+    counts =
+      "{night.size.with_noun("failure")}: {night.size - unmatched} known, {unmatched} unmatched"
+    in_groups = if groups.is_empty() { "" } else { " in {groups.size.with_noun("group")}" }
+    expect summary == Block { heading: "{counts}{in_groups}" }
+  })
+}
+
+test "a file's name can't add a line to the report" with scenarios {
+  with_tool(() => {
+    write_file("new/a\n\nDB-2: b", "refused")
+    expect run_command("label known new").stdout
+      == "NET-1: refused\n  new/a\u{fffd}\u{fffd}DB-2: b\n\n1 failure: 1 known, 0 unmatched\n"
+  })
+}
+
 test "output can't drive the terminal or flood it" with scenarios {
   with_tool(() => {
     write_file("new/a", concat(["title\u{1b}]x\u{7}", [0xff], "\n", "z".repeat(999)]))
@@ -136,7 +247,7 @@ fn fake_editor() -> u8 {
     for line in io.read_text("edits").lines() {
       (from, some(to)) = line.cut('>') else panic("an edit has two sides")
       if not text.contains(from) { continue }
-      io.save(path, text.replace(from, to))
+      io.save(path, text.replace(from, to.replace(`\n`, "\n")))
       return if to == "QUIT" { 1 } else { 0 }
     }
 
@@ -180,6 +291,21 @@ test "a draft is appended, and says which failures it labels" with scenarios {
     }
 
     expect read_file("known") == "{known_file}IO-3: the disk is full\n"
+  })
+}
+
+test "each of several additions lists just the failures that it now labels" with scenarios {
+  with_editor("TICKET: the disk is full>IO-3: full\\nIO-5: 2: the", () => {
+    expect run_command("draft known logs").stdout == """
+      Added IO-3: full
+        logs/a
+
+      Added IO-5: 2: the
+        logs/b
+
+      4 failures: 3 known, 1 unmatched in 1 group
+
+      """
   })
 }
 
