@@ -62,6 +62,8 @@ test "input that can't be used ends the run with 2" with scenarios {
     expect run_command("label known").exit_code == 2
     write_file("known", "A-1: fine\nno ticket\n")
     expect run_command("label known logs") == refusal(2, "known:2: expected TICKET: signature")
+    write_file("known", concat(["A-1: ", [0xff]]))
+    expect run_command("label known logs") == refusal(2, "known: it isn't UTF-8 text")
   })
 }
 

@@ -21,6 +21,21 @@ echo refused > pipe &
 wait
 grep -qx '1 failure: 1 known, 0 unmatched' out
 
+# A link is followed inside its folder. One that leads out of it, or nowhere, stops the run.
+mkdir linked
+echo refused > linked/a
+ln -s a linked/b
+"$PROGRAM" label known linked > out
+grep -qx '2 failures: 2 known, 0 unmatched' out
+for target in ../logs/a missing; do
+  ln -sf "$target" linked/b
+  code=0
+  "$PROGRAM" label known linked > out 2> err || code=$?
+  test "$code" = 2
+  test ! -s out
+  grep -q '^triage: linked/b: ' err
+done
+
 # This editor makes a typo, and mends it once it's been told.
 cat > editor <<'END'
 if grep -q '^# NOT ADDED: no failure in the group has this text: lots the lock$' "$1"; then
