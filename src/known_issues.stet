@@ -54,7 +54,6 @@ fn trimmed(line: Str) -> Str {
   var rest = line.trim()
   while rest.strip_prefix(byte_order_mark) is some(after) {
     invariant content(rest.bytes) == content(line.bytes) and rest.bytes == rest.bytes.trim()
-    invariant if not line.has('\n') { not rest.has('\n') }
 
     rest = after.trim()
   }

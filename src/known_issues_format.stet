@@ -61,14 +61,10 @@ proof fn a_last_return_changes_nothing(text: [u8]) {
   claim entry_lines(text + ['\r']) == entry_lines(text)
 
   if text.find('\n') is some(at) {
-    prove text == text[..at] + ['\n'] + text[at + 1..]
-    prove text + ['\r'] == text[..at] + ['\n'] + (text[at + 1..] + ['\r'])
     lines_join(text[..at], text[at + 1..])
     lines_join(text[..at], text[at + 1..] + ['\r'])
     a_last_return_changes_nothing(text[at + 1..])
   } else {
-    parts_one(text, '\n')
-    parts_one(text + ['\r'], '\n')
     a_return_is_trimmed(text)
     prove content(text + ['\r']) == content(text)
   }
@@ -83,7 +79,6 @@ proof fn ending_a_line_changes_nothing(text: [u8], line_end: [u8]) {
   lines_join(text, [])
   lines_join(text + ['\r'], [])
   a_last_return_changes_nothing(text)
-  prove text + line_end == text + ['\n'] + [] or text + line_end == text + ['\r'] + ['\n'] + []
 }
 
 spec fn written(entry: Entry) -> [u8] { entry.ticket.bytes + ": ".bytes + entry.signature.bytes }
@@ -98,10 +93,8 @@ proof fn an_entry_reads_back(entry: Entry) {
   prove not line.starts_with("\u{feff}")
   prove content(line) == line
   prove not is_skipped(line)
-  prove line[end] == ' '
   prove line.word_end(0) == end
   prove line[end..] == [' '] + entry.signature.bytes
-  prove line[end..].trim() == entry.signature.bytes
 }
 
 // This needs the text to end with a whole line. Otherwise the two lines would be glued together.
@@ -115,12 +108,11 @@ proof fn a_new_line_adds_its_entry(text: [u8], entries: [Entry], entry: Entry, l
   prove entry_lines([]) == []
   if text.size > 0 {
     spec above = text[..text.size - 1]
-    prove text == above + ['\n']
     ending_a_line_changes_nothing(above, ['\n'])
+
+    // The old lines and the new one are read apart, because a line feed is between them.
     lines_join(above, written(entry))
   }
-
-  prove entry_lines(text + written(entry)) == entry_lines(text) + [written(entry)]
 }
 
 proof fn entries_are_unique(text: [u8], entries: [Entry]) {

@@ -182,7 +182,6 @@ fn pieces(line: [u8]) -> List<Piece> {
   while at < line.size {
     invariant 0 <= literal_start <= at <= line.size
     invariant found.flat_map(piece => piece.bytes) == line[..literal_start]
-    invariant every earlier in found { is_rightly_cut(earlier) }
     invariant every kept in literal_start..at { not line[kept].is_digit() }
 
     piece = hidden_piece(line[at..], previous) else {

@@ -139,6 +139,8 @@ pub proof fn different_words_are_not_masked_alike(line: [u8], other: [u8]) {
 
   pieces_keep_letters(pieces(line))
   pieces_keep_letters(pieces(other))
+
+  // Both lines are then trimmed, which drops only blanks.
   trim_keeps_letters(pieces(line).flat_map(piece => shown(piece)))
   trim_keeps_letters(pieces(other).flat_map(piece => shown(piece)))
 }
@@ -147,6 +149,7 @@ proof fn piece_keeps_letters(piece: Piece) {
   require is_rightly_cut(piece), has_no_path_or_color(piece.bytes)
   claim telling_letters(shown(piece)) == telling_letters(piece.bytes)
 
+  // Only a number or an address can be hidden here, and those have no telling letters.
   if piece.kind is :number {
     prove every byte in piece.bytes { not is_telling(byte) }
   }
@@ -159,8 +162,6 @@ proof fn pieces_keep_letters(parts: [Piece]) {
     == telling_letters(parts.flat_map(piece => piece.bytes))
 
   if parts.last() is some(last) {
-    prove parts.flat_map(piece => piece.bytes)
-      == parts[..parts.size - 1].flat_map(piece => piece.bytes) + last.bytes
     pieces_keep_letters(parts[..parts.size - 1])
     piece_keeps_letters(last)
   }

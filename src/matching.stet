@@ -75,7 +75,6 @@ fn search_in_one_pass(needles: [[u8]], failures: [Failure]) -> List<Int?>? {
 
     var best: Int? = none, from = 0
     while from <= failure.output.size and searcher.find(failure.output, from) is some(found) {
-      invariant from >= 0
       invariant if best is some(index) {
         0 <= index < needles.size and failure.output.contains(needles[index])
       }
@@ -104,7 +103,6 @@ pub fn label_all(entries: [Entry], failures: [Failure]) -> List<Label> {
     and every i in 0..failures.size { is_right_label(result[i], entries, failures[i].output) }
 
   order = by_precedence(entries)
-  prove every position in order { position < entries.size }
   needles = order.map(position => entries[position].signature.bytes)
   first_needles(needles, failures).map(first => first.map(rank => order[rank]))
 }

@@ -83,7 +83,6 @@ fn text_of(lines: [Text]) -> Text {
   var text = ""
   for done, line in lines {
     invariant text.bytes.parts('\n').size == done + 1 and text.bytes.parts('\n')[done] == []
-    invariant every row in 0..done { text.bytes.parts('\n')[row] == printable(lines[row]).bytes }
 
     proof a_line_is_added(text.bytes, printable(line).bytes)
     text += "{printable(line)}\n"
@@ -99,15 +98,7 @@ proof fn a_line_is_added(text: [u8], line: [u8]) {
 
   claim (text + line + ['\n']).parts('\n') == rows[..rows.size - 1] + [line, []]
 
-  parts_join(line, '\n', [])
-  if text.find_last('\n') is some(at) {
-    prove text == text[..at] + ['\n'] + text[at + 1..]
-    parts_join(text[..at], '\n', text[at + 1..])
-    prove text + line + ['\n'] == text[..at] + ['\n'] + (line + ['\n'] + [])
-    parts_join(text[..at], '\n', line + ['\n'] + [])
-  } else {
-    parts_one(text, '\n')
-  }
+  if text.find_last('\n') is some(at) { prove text == text[..at] + ['\n'] + text[at + 1..] }
 }
 
 pub fn render(entries: [Entry], failures: [Failure], triage: Triage) -> Text {

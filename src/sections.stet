@@ -68,13 +68,6 @@ fn known_sections(triage: Triage, entry_count: Size) -> List<Section> {
       section.heading is :entry(earlier) and earlier < position and is_right(section, triage)
     }
 
-    invariant sections.all_distinct(section => section.heading)
-    invariant every failure, label in triage.labels {
-      if label is some(earlier) and earlier < position {
-        any section in sections { section.members.has(failure) }
-      }
-    }
-
     members = by_label.get(position) else continue
     sections.push(Section { heading: :entry(position), members })
   }

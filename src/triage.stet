@@ -41,12 +41,10 @@ fn count_holders(samples: [Sample]) -> Map<Str, Int> {
       every line in samples[at].lines { counts.has(line) }
     }
 
-    for seen, line in sample.lines {
+    for line in sample.lines {
       invariant every at in 0..done {
         every earlier in samples[at].lines { counts.has(earlier) }
       }
-
-      invariant every at in 0..seen { counts.has(sample.lines[at]) }
 
       counts.increment(line)
     }
@@ -147,10 +145,6 @@ pub fn run(entries: [Entry], failures: [Failure]) -> Triage {
   }
 
   labels = matching.label_all(entries, failures)
-  prove labels.size == failures.size
-  prove every label in labels {
-    if label is some(position) { position < entries.size }
-  }
 
   samples = List.filled_by(failures.size, index => Sample {
     lines: masking.masked_lines(failures[index].output),
