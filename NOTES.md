@@ -12,6 +12,10 @@
 3. Every unmatched failure is in exactly one group, and no labeled failure is in any.
 4. The members of a group of two or more all share at least one masked line.
 5. Adding a signature never loses, changes or reorders the known issues, even after a crash or when two people add at once.
+6. Unmatched failures with the same masked lines, in any order, are in one group, unless they have no such lines.
+7. Masking hides only numbers, addresses, temporary paths and color codes.
+8. The report lists each failure exactly once, under its own signature or group.
+9. Any signatures and outputs that can be read get a report.
 
 ## Other rules
 - A ticket's name is one word. Blanks around a signature aren't part of it, and its case matters.
@@ -22,7 +26,7 @@
 - Output may be any bytes, and lines that differ in bytes that aren't UTF-8 are different. Color codes are ignored in grouping, but not in the search for signatures.
 - An address is a `0x` number, an IP or MAC address, a UUID or a hash of seven or more hexadecimal digits. Seven letters with no digit, as in "defaced", are a word.
 - A temporary path is one that goes through a folder named tmp or temp, /var/folders or /dev/shm. It ends at a blank, a control character, a quote, a bracket or one of `,;:=|`. Text that isn't ASCII is only part of it between the temporary folder and the last slash, so that words which touch a path aren't hidden.
-- A line with no letters outside its masks is never shared, so a failure that printed nothing is a group of its own. Otherwise, unmatched failures with the same masked lines, in any order, are always in one group.
-- A report shows at most three of a group's shared lines, each cut at 200 bytes, with control characters replaced.
+- A line with no letters outside its masks is never shared, so a failure that printed nothing is a group of its own.
+- A report shows at most three of a group's shared lines, each cut at 200 bytes, with control characters and bytes that aren't UTF-8 replaced. Those are replaced in file names too, so two names may look alike.
 - A draft may add several signatures. `TICKET` can't be a ticket's name. If the same mistake is saved twice, the draft is given up.
 - A signature that another ticket already has isn't added. If an addition can't be saved, its lines are printed so that they aren't lost.

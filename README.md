@@ -69,23 +69,59 @@ The exit code is 0 on success, even with unmatched failures, 1 if a draft added 
 wrong argument or a file that can't be read or written.
 
 All the output is held in memory. 900 failures with 750 MB of output and 5,000 signatures took 14
-seconds and 2.8 GB.
+seconds and 2.8 GB. Megabytes of signatures can take up to 4 GB more, and are then searched for in
+several passes.
 
 ## What's proved and what's tested
 
-Proved, for any signatures and outputs once they've been read (the claims are on `run` in
-src/triage.stet, and rely on the proofs of the search library):
+The proofs rely on those of the search library, and on a few claims that the libraries assume. They
+don't cover running out of memory.
+
+**Labels and groups.** Proved for any signatures and outputs, once they've been read (`run` in
+src/triage.stet):
 - A failure's signature occurs in its output, none that occurs is longer, and ties go to the
   earliest. A failure is unmatched only if no signature occurs.
-- Every unmatched failure is in exactly one group, and no labeled failure is in any.
+- Every unmatched failure is in exactly one group, once, and no labeled failure is in any.
 - A group of two or more has a shared masked line, and all its members have each line that's
   recorded as shared.
+- Unmatched failures with the same masked lines, in any order, are in one group, unless they have
+  no such lines at all.
+- No input is refused. Nothing in a triage can panic, apart from the choice of the lines that groups
+  form around, and the search's recursion, which halves the signatures each time.
 
-Also proved: the text that `draft` prepares for saving begins with the file's old text, unchanged,
-and `label` writes no file.
+Which lines groups form around, and so which failures with different lines end up together, is only
+tested, against a slow, plain version. So is that a triage ends.
 
-Only tested: reading the files, what's masked, which failures end up together, the suggestions, the
-editor, the printed report, that an addition reads back, and that the file survives a crash, a full
-disk or two drafts at once.
+**Masking.** Proved, against a separate description in src/masking_rules.stet:
+- A masked line is a printed line with only numbers, addresses, temporary paths, color codes and
+  the blanks around it hidden. Every other byte is kept, in order, and no digit is left.
+- Every printed line that still has a letter once it's masked is among its output's masked lines.
+- Two lines with no slash, backslash or escape code are never masked alike if they differ in a
+  letter, other than the hexadecimal ones and x, X, T and n.
+
+Only tested: that every address, temporary path and color code is recognized, and that an address
+isn't found in the middle of a word.
+
+**The report.** Proved (src/sections.stet, src/report.stet and `label` in src/main.stet):
+- When `label` succeeds, it has printed the report on what it read, and nothing else. It writes no
+  file.
+- The report lists each failure exactly once, under its own ticket and signature or its own group.
+- The lines shown for a group are the first of its shared lines, and no name or output can break a
+  line in two.
+
+Only tested: finding and reading the outputs, the counts in the titles and the summary, the order of
+sections and of shared lines, the cutting of long lines, and all that `draft` prints.
+
+**The known issues.** Proved (src/known_issues.stet, src/storage.stet and src/main.stet):
+- Every line that isn't blank or a comment is read as an entry, in order. A text is refused exactly
+  if one of those lines is malformed.
+- The text that `draft` saves begins with the file's text at that moment, unchanged. It reads back
+  as the old entries, in their order, followed only by additions, and it has every addition.
+- Making that text fails only if the old one is malformed, or another ticket has the signature.
+- `draft` registers just the entries that came from the editor. The program writes nothing else but
+  the editor's temporary file.
+
+Only tested: that a signature which another ticket has is refused, the suggestions, the editor, and
+that the file survives a crash, a full disk or two drafts at once.
 
 Checked on every draft: each new signature occurs in at least one of the group's failures.
