@@ -37,3 +37,9 @@ test "tracebacks are grouped and shown by their messages" {
     "KeyError: 'user'",
   ]
 }
+
+test "failures that differ only in an address after a number are one group" {
+  ids = ["550e8400-e29b-41d4-a716-446655440000", "f47ac10b-58cc-4372-a567-0e02b2c3d479"]
+  failures = ids.map(id => Failure { name: id, output: "GET /api/v1/{id} timed out".bytes })
+  expect run([], failures).groups.map(group => group.members) == [[0, 1]]
+}
