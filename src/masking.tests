@@ -88,3 +88,63 @@ test "a line's pieces add up to the line" (line: List<u8>) {
 test "lines that differ only in their numbers are masked alike" (number: Int, address: u64) {
   expect mask("got {number} at 0x{address.hex(1)} in {address.hex(16)}") == "got <n> at <n> in <n>"
 }
+
+// The ways in which a program prints a value that changes from run to run.
+type Notation =
+  | integer
+  | fraction
+  | scientific
+  | pointer
+  | hash
+  | uuid
+  | ipv4
+  | ipv6
+  | mac
+  | windows_mac
+
+data Value { notation: Notation, bits: u64 }
+
+fn hex_parts(bits: u64, sizes: [Int], mark: Str) -> Text {
+  // Small numbers are drawn most often, so they're scrambled to get letters in every place.
+  var rest = (bits *% 0x9e3779b97f4a7c15).hex(16).repeat(2), parts = List<Text>()
+  for size in sizes {
+    parts.push(rest[..size])
+    rest = "{rest[size..]}"
+  }
+
+  parts.join(mark)
+}
+
+fn Value.printed(self) -> Text {
+  (low, sign) = (@bits % 256, if @bits % 2 == 0 { "" } else { "-" })
+  match @notation {
+    :integer => "{sign}{@bits}"
+    :fraction => "{sign}{low}.{@bits}"
+    :scientific => "{sign}1.{@bits}e{if @bits % 3 == 0 { "+" } else { "-" }}{low}"
+    :pointer => "0x{hex_parts(@bits, [12], "")}"
+    :hash => hex_parts(@bits, [8], "")
+    :uuid => hex_parts(@bits, [8, 4, 4, 4, 12], "-")
+    :ipv4 => "10.0.{low}.1"
+    :ipv6 => "fe80::{hex_parts(@bits, [4, 4, 4, 4], ":")}"
+    :mac => hex_parts(@bits, [2; 6], ":")
+    :windows_mac => hex_parts(@bits, [2; 6], "-").upper_ascii()
+  }
+}
+
+test "lines that differ only in their numbers and addresses are masked alike" (
+  first: (Value, Value),
+  second: (Value, Value),
+) {
+  mark = each(" ", ",", "/", ".", "-", ":", "_", "=")
+
+  // Nobody could tell where an address ends, if the mark after it is the one that it's made with.
+  if [first.0, first.1, second.0, second.1].any(value => {
+    (mark == ":" and value.notation is :ipv6 | :mac)
+      or (mark == "-" and value.notation is :windows_mac)
+  }) {
+    return
+  }
+
+  expect mask("got {first.0.printed()}{mark}{first.1.printed()} again")
+    == mask("got {second.0.printed()}{mark}{second.1.printed()} again")
+}
