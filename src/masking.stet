@@ -17,7 +17,7 @@ const line_ends = ascii_set("\r\n")
 const digits = ascii_set_where(c => c is '0'..='9')
 const hex_digits = ascii_set("0123456789abcdefABCDEF")
 const hex_and_colons = ascii_set("0123456789abcdefABCDEF:")
-const number_joiners = ascii_set(".,:-/T")
+const value_joiners = ascii_set(".,:+-/")
 const delimiters = "\"'`()[]\{}<>,;:=|"
 const path_ends = ascii_set_where(c => c <= ' ' or delimiters.bytes.has(c))
 const path_bytes = ascii_set_where(c => not path_ends.has(c))
@@ -25,6 +25,7 @@ const color_parameters = ascii_set("0123456789;")
 
 const uuid_shape = "xxxxxxxx-xxxx-xxxx-xxxx-xxxxxxxxxxxx"
 const mac_shape = "xx:xx:xx:xx:xx:xx"
+const windows_mac_shape = "xx-xx-xx-xx-xx-xx"
 const min_hash_size = 7  // Git's short hashes are this long.
 const max_ipv6_size = 39
 const max_ipv6_part_size = 4
@@ -113,24 +114,24 @@ fn hash_size(rest: [u8]) -> Int? {
   if word.all(byte => byte.is_digit()) { none } else { word.size }  // A number may go on.
 }
 
-// Digits, with any that are joined to them, as in 1.5, 10.0.0.1:80 or 2027-01-07T03:00:00.
+// Digits, which may go on after the T of a date, or in an exponent.
 fn number_size(rest: [u8]) -> Int? {
   claim if result is some(size) { 0 < size <= rest.size and is_unsigned(rest[..size]) }
 
   if not is_in(rest, 0, digits) { return none }
-  var end = rest.skip(0, digits)
-  while is_in(rest, end, number_joiners) and is_in(rest, end + 1, digits) {
-    end = rest.skip(end + 1, digits)
+  end = rest.skip(0, digits)
+  next = match rest[end..] {
+    ['e' | 'E', '+' | '-', ..] => end + 2
+    ['e' | 'E' | 'T', ..] => end + 1
+    else => return end
   }
 
-  end
+  if is_in(rest, next, digits) { rest.skip(next, digits) } else { end }
 }
 
-// What can only begin a word: an address or a negative number.
-fn word_size(rest: [u8]) -> Int? {
-  claim if result is some(size) {
-    0 < size <= rest.size and (is_number(rest[..size]) or is_address(rest[..size]))
-  }
+// A number or an address, at the start of a word.
+fn value_size(rest: [u8]) -> Int? {
+  claim if result is some(size) { 0 < size <= rest.size and is_value(rest[..size]) }
 
   if rest.strip_prefix("-") is some(unsigned) {
     // The 1 of "job--1f3a9c2e" begins a hash.
@@ -138,7 +139,22 @@ fn word_size(rest: [u8]) -> Int? {
     return number_size(unsigned).map(size => size + 1)
   }
 
-  address_size(rest)
+  address_size(rest) else number_size(rest)
+}
+
+// Values that are joined by marks get one mask, as in 1.5, 10.0.0.1:80 or job-12-1f3a9c2e. Only a
+// plain number can begin in the middle of a word.
+fn values_size(rest: [u8], is_word_start: Bool) -> Int? {
+  claim if result is some(size) { 0 < size <= rest.size and are_values(rest[..size]) }
+
+  var end = try (if is_word_start { value_size(rest) } else { number_size(rest) })
+  while is_in(rest, end, value_joiners) and value_size(rest[end + 1..]) is some(size) {
+    invariant 0 < end <= rest.size and are_values(rest[..end])
+
+    end += 1 + size
+  }
+
+  end
 }
 
 fn address_size(rest: [u8]) -> Int? {
@@ -147,6 +163,7 @@ fn address_size(rest: [u8]) -> Int? {
   pointer_size(rest)
     else shape_size(rest, uuid_shape)
     else shape_size(rest, mac_shape)
+    else shape_size(rest, windows_mac_shape)
     else ipv6_size(rest)
     else hash_size(rest)
 }
@@ -168,8 +185,7 @@ fn hidden_piece(rest: [u8], previous: u8) -> Piece? {
   }
 
   is_word_start = not previous.is_letter() and not previous.is_digit()
-  size =
-    try (if is_word_start { word_size(rest) else number_size(rest) } else { number_size(rest) })
+  size = try values_size(rest, is_word_start)
   Piece { kind: :number, bytes: rest[..size] }
 }
 

@@ -12,14 +12,16 @@ spec fn has_digit(bytes: [u8]) -> Bool {
   any byte in bytes { byte.is_digit() }
 }
 
-// Digits, with a single mark between any two of them.
+// Digits, which may have the T of a date or the e of an exponent between them.
 spec fn is_unsigned(bytes: [u8]) -> Bool {
-  bytes.size > 0 and bytes[0].is_digit() and every at in 0..bytes.size {
-    bytes[at].is_digit()
-      or (bytes[at] is '.' | ',' | ':' | '-' | '/' | 'T'
-        and at + 1 < bytes.size
-        and bytes[at + 1].is_digit())
-  }
+  bytes.size > 0
+    and bytes[0].is_digit()
+    and bytes[bytes.size - 1].is_digit()
+    and every at in 1..bytes.size {
+      bytes[at].is_digit()
+        or (bytes[at] is 'T' | 'e' | 'E' and bytes[at - 1].is_digit())
+        or (bytes[at] is '+' | '-' and bytes[at - 1] is 'e' | 'E')
+    }
 }
 
 spec fn is_number(bytes: [u8]) -> Bool {
@@ -41,7 +43,7 @@ spec fn is_uuid(bytes: [u8]) -> Bool {
 
 spec fn is_mac(bytes: [u8]) -> Bool {
   bytes.size == 17 and every at in 0..17 {
-    if at is 2 | 5 | 8 | 11 | 14 { bytes[at] == ':' } else { is_hex(bytes[at]) }
+    if at is 2 | 5 | 8 | 11 | 14 { bytes[at] is ':' | '-' } else { is_hex(bytes[at]) }
   }
 }
 
@@ -59,6 +61,19 @@ spec fn is_hash(bytes: [u8]) -> Bool {
 
 spec fn is_address(bytes: [u8]) -> Bool {
   is_pointer(bytes) or is_uuid(bytes) or is_mac(bytes) or is_ipv6(bytes) or is_hash(bytes)
+}
+
+spec fn is_value(bytes: [u8]) -> Bool { is_number(bytes) or is_address(bytes) }
+
+// One value, or several with a single mark between any two of them.
+spec fn are_values(bytes: [u8]) -> Bool {
+  decreases bytes.size
+
+  is_value(bytes) or any at in 0..bytes.size {
+    bytes[at] is '.' | ',' | ':' | '+' | '-' | '/'
+      and are_values(bytes[..at])
+      and is_value(bytes[at + 1..])
+  }
 }
 
 spec fn has_temp_folder(path: [u8]) -> Bool {
@@ -99,7 +114,7 @@ spec fn is_color(bytes: [u8]) -> Bool {
 spec fn is_rightly_cut(piece: Piece) -> Bool {
   match piece.kind {
     :literal => not has_digit(piece.bytes)
-    :number => is_number(piece.bytes) or is_address(piece.bytes)
+    :number => are_values(piece.bytes)
     :temp_path => is_temp_path(piece.bytes)
     :color => is_color(piece.bytes)
   }
@@ -150,8 +165,20 @@ proof fn piece_keeps_letters(piece: Piece) {
   claim telling_letters(shown(piece)) == telling_letters(piece.bytes)
 
   // Only a number or an address can be hidden here, and those have no telling letters.
-  if piece.kind is :number {
-    prove every byte in piece.bytes { not is_telling(byte) }
+  if piece.kind is :number { values_tell_nothing(piece.bytes) }
+}
+
+proof fn values_tell_nothing(bytes: [u8]) {
+  decreases bytes.size
+  require are_values(bytes)
+  claim every byte in bytes { not is_telling(byte) }
+
+  prove every at in 0..bytes.size {
+    if are_values(bytes[..at]) {
+      every byte in bytes[..at] { not is_telling(byte) }
+    }
+  } by {
+    if are_values(bytes[..at]) { values_tell_nothing(bytes[..at]) }
   }
 }
 
