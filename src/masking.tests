@@ -52,6 +52,18 @@ test "a temporary path doesn't swallow the words that touch it" {
   expect mask("can't open ‘/tmp/x’") == "can't open ‘<tmp>’"
 }
 
+test "a temporary path doesn't swallow the lines around it in escaped text" {
+  expect mask(`b'wrote /tmp/a\nKeyError: x'`) == `b'wrote <tmp>\nKeyError: x'`
+  expect mask(`"Timeout\nretrying\n/tmp/a\tdenied"`) == `"Timeout\nretrying\n<tmp>\tdenied"`
+  expect mask(`"C:\\Temp\\new\r\nKeyError"`) == `"C:<tmp>\r\nKeyError"`
+}
+
+test "a temporary path doesn't swallow the words up to the next path" {
+  expect mask("无法打开/tmp/x7k2，权限不足，请检查/etc/config")
+    == "无法打开<tmp>，权限不足，请检查/etc/config"
+  expect mask("复制/tmp/a到/tmp/b") == "复制<tmp>到<tmp>"
+}
+
 test "a temporary path's folders needn't be ASCII" {
   expect mask("lost /tmp/pytest-of-josé/qWeRt/out.db again") == "lost <tmp> again"
   expect mask(`lost C:\Users\José\Temp\qWeRt`) == `lost C:\Users\José<tmp>`
