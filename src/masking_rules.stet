@@ -90,11 +90,33 @@ spec fn ends_a_path(byte: u8) -> Bool {
       | '=' | '|'
 }
 
-// It's one word. It's ASCII as far as the temporary folder, and from its last slash on.
+// In UTF-8, these begin marks such as « and ，and the scripts that put no blanks between words.
+spec fn begins_other_text(byte: u8) -> Bool { byte == 0xc2 or byte >= 0xe0 }
+
+// Quoted text writes a line end or a tab as \n, \r or \t, and doubles any other backslash.
+spec fn has_no_escape(bytes: [u8]) -> Bool {
+  every at in 1..bytes.size {
+    if bytes[at - 1] == '\\' and bytes[at] is 'n' | 'r' | 't' { at >= 2 and bytes[at - 2] == '\\' }
+  }
+}
+
+// A single backslash before the temporary folder shows that the path isn't quoted.
+spec fn is_plain_windows_path(path: [u8]) -> Bool {
+  plain = path.lower_ascii().replace(`\\`, "/")
+  plain.contains(`\tmp\`)
+    or plain.contains(`\temp\`)
+    or plain.contains(`\tmp/`)
+    or plain.contains(`\temp/`)
+}
+
+// It's one word, on one line. It's ASCII as far as the temporary folder, and from its last slash
+// on.
 spec fn is_temp_path(bytes: [u8]) -> Bool {
-  (every byte in bytes { not ends_a_path(byte) })
+  (every byte in bytes { not ends_a_path(byte) and not begins_other_text(byte) })
     and (any end in 1..=bytes.size {
-      has_temp_folder(bytes[..end]) and every at in 0..end { bytes[at] < 0x80 }
+      has_temp_folder(bytes[..end])
+        and (every at in 0..end { bytes[at] < 0x80 })
+        and (has_no_escape(bytes) or is_plain_windows_path(bytes[..end]))
     })
     and any slash in 0..bytes.size {
       bytes[slash] is '/' | '\\' and every at in slash..bytes.size { bytes[at] < 0x80 }
