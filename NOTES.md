@@ -25,7 +25,7 @@
 - Folders are read with their subfolders. Hidden files and folders in them, and the known issues' own file, are skipped. A link that leads out of its folder is refused. A path that's given twice with the same spelling counts once.
 - Output may be any bytes, and lines that differ in bytes that aren't UTF-8 are different. Color codes are ignored in grouping, but not in the search for signatures.
 - An address is a `0x` number, an IP or MAC address, a UUID or a hash of seven or more hexadecimal digits. Seven letters with no digit, as in "defaced", are a word. Numbers and addresses that are joined by one of `.,:+-/` get a single mask.
-- A temporary path is one that goes through a folder named tmp or temp, /var/folders or /dev/shm. It ends at a blank, a control character, a quote, a bracket or one of `,;:=|`. Text that isn't ASCII is only part of it between the temporary folder and the last slash, so that words which touch a path aren't hidden.
+- A temporary path is one that goes through a folder named tmp or temp, /var/folders or /dev/shm. It ends at a blank, a control character, a quote, a bracket or one of `,;:=|`. The `\n`, `\r` and `\t` of quoted text end it too, except in a Windows path with single backslashes. Letters such as é or ж are only part of it between the temporary folder and the last slash, and Chinese, Japanese and punctuation outside ASCII never are, so that words which touch a path aren't hidden.
 - A line with no letters outside its masks is never shared, so a failure that printed nothing is a group of its own.
 - A report shows at most three of a group's shared lines, each cut at 200 bytes, with control characters and bytes that aren't UTF-8 replaced. Those are replaced in file names too, so two names may look alike.
 - A draft may add several signatures. `TICKET` can't be a ticket's name. If the same mistake is saved twice, the draft is given up.

@@ -30,6 +30,7 @@ const min_hash_size = 7  // Git's short hashes are this long.
 const max_ipv6_size = 39
 const max_ipv6_part_size = 4
 const temp_folders: List<Text> = ["/tmp/", "/temp/", "/var/folders/", "/dev/shm/"]
+const windows_temp_folders: List<Text> = [`\tmp\`, `\temp\`, `\tmp/`, `\temp/`]
 
 fn is_in_word(line: [u8], at: Int) -> Bool {
   line.get(at) is some(byte) and (byte.is_letter() or byte.is_digit())
@@ -37,6 +38,39 @@ fn is_in_word(line: [u8], at: Int) -> Bool {
 
 fn is_in(line: [u8], at: Int, set: AsciiSet) -> Bool {
   line.get(at) is some(byte) and set.has(byte)
+}
+
+// Quoted text, as in a JSON log, has these in place of its line ends and tabs.
+fn starts_with_escape(rest: [u8]) -> Bool { rest is ['\\', 'n' | 'r' | 't', ..] }
+
+// In `\Temp\new`, the \n is no escape, since quoted text would have doubled the first backslash.
+fn has_windows_temp_folder(path: [u8]) -> Bool {
+  if not path.has('\\') { return false }
+  plain = path.lower_ascii().replace(`\\`, "/")
+  windows_temp_folders.any(folder => plain.contains(folder))
+}
+
+// Alphabets take two bytes for a letter in UTF-8. Chinese, Thai and most punctuation take more.
+fn is_in_letter(byte: u8) -> Bool { byte is 0x80..=0xbf | 0xc3..=0xdf }
+
+// Returns where the bytes that could be a path's end.
+fn path_end(rest: [u8], from: Int, has_escapes: Bool, allows_letters: Bool) -> Int {
+  proved require 0 <= from <= rest.size
+  claim from <= result <= rest.size and every at in from..result {
+    (path_bytes.has(rest[at]) or (allows_letters and is_in_letter(rest[at])))
+      and if has_escapes and starts_with_escape(rest[at..]) { at > 0 and rest[at - 1] == '\\' }
+  }
+
+  claim has_escapes or not is_in(rest, result, path_bytes)
+
+  var end = from
+  while rest.get(end) is some(byte)
+      and (path_bytes.has(byte) or (allows_letters and is_in_letter(byte)))
+      and not (has_escapes and starts_with_escape(rest[end..])) {
+    end += if rest[end..].starts_with(`\\`) { 2 } else { 1 }
+  }
+
+  end
 }
 
 // Each function below returns the size of what it looks for, if `rest` begins with that.
@@ -50,17 +84,27 @@ fn color_size(rest: [u8]) -> Int? {
 }
 
 // Chinese and Japanese put no blank between a path and the words around it. So a path begins and
-// ends with ASCII, and only the folders below the temporary one may have other letters.
-fn temp_path_size(rest: [u8]) -> Int? {
+// ends with ASCII, and only the folders below the temporary one may have letters such as é or ж.
+fn temp_path_size(rest: [u8], is_after_escape: Bool) -> Int? {
   claim if result is some(size) { 0 < size <= rest.size and is_temp_path(rest[..size]) }
 
-  start = rest[..rest.skip(0, path_bytes)]
+  // Looking ahead after every escape would take quadratic time, and the word's start has done so.
+  has_escapes = is_after_escape or not has_windows_temp_folder(rest[..rest.skip(0, path_bytes)])
+  start = rest[..path_end(rest, 0, has_escapes, allows_letters: false)]
   if not start.has('/') and not start.has('\\') { return none }
   plain = concat(["/", start.lower_ascii().replace("\\", "/")])
   if not temp_folders.any(folder => plain.contains(folder)) { return none }
-  word = rest[..rest.find_in(path_ends) else rest.size]
+  word = rest[..path_end(rest, start.size, has_escapes, allows_letters: true)]
   last_slash = try word.find_last_where(byte => byte is '/' | '\\')
-  word.skip(last_slash, path_bytes)
+  size = word.skip(last_slash, path_bytes)
+  prove start.size <= size <= word.size
+  prove identical(rest[..size][..start.size], start)
+  prove has_temp_folder(start)
+  prove if has_escapes { has_no_escape(rest[..size]) }
+  prove if not has_escapes { start.size == rest.skip(0, path_bytes) }
+  prove if not has_escapes { is_plain_windows_path(start) }
+  prove every byte in rest[..size] { not ends_a_path(byte) and not begins_other_text(byte) }
+  size
 }
 
 // In a shape, x stands for any hexadecimal digit.
@@ -168,7 +212,8 @@ fn address_size(rest: [u8]) -> Int? {
     else hash_size(rest)
 }
 
-// Returns the piece to hide at the start of `rest`, given the byte before it.
+// Returns the piece to hide at the start of `rest`, given the byte before it. Any escape counts as
+// a line feed.
 fn hidden_piece(rest: [u8], previous: u8) -> Piece? {
   claim if result is some(piece) {
     piece.kind is not :literal
@@ -180,7 +225,7 @@ fn hidden_piece(rest: [u8], previous: u8) -> Piece? {
   }
 
   if color_size(rest) is some(size) { return Piece { kind: :color, bytes: rest[..size] } }
-  if not path_bytes.has(previous) and temp_path_size(rest) is some(size) {
+  if not path_bytes.has(previous) and temp_path_size(rest, previous == '\n') is some(size) {
     return Piece { kind: :temp_path, bytes: rest[..size] }
   }
 
@@ -201,8 +246,9 @@ fn pieces(line: [u8]) -> List<Piece> {
     invariant every kept in literal_start..at { not line[kept].is_digit() }
 
     piece = hidden_piece(line[at..], previous) else {
-      previous = line[at]
-      at += 1
+      is_escape = starts_with_escape(line[at..])
+      previous = if is_escape { '\n' } else { line[at] }
+      at += if is_escape { 2 } else { 1 }
       continue
     }
 

@@ -35,6 +35,10 @@ test "temporary paths are masked" {
     "/home/ci/build/tmp/qWeRt",
     "tmp/qWeRt",
     `\Users\ci\AppData\Local\Temp\qWeRt.txt`,
+    `\Users\runner\temp\new\tmpqWeRt`,
+    `\Users\runner\Temp/new\qWeRt`,
+    `\\Users\\runner\\Temp\\new\\tmpqWeRt`,
+    `\/tmp\/qWeRt`,
   )
   expect mask("can't open '{path}': denied") == "can't open '<tmp>': denied"
   expect mask("{path}:12: bad --out={path}") == "<tmp>:<n>: bad --out=<tmp>"
