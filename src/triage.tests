@@ -43,3 +43,13 @@ test "failures that differ only in an address after a number are one group" {
   failures = ids.map(id => Failure { name: id, output: "GET /api/v1/{id} timed out".bytes })
   expect run([], failures).groups.map(group => group.members) == [[0, 1]]
 }
+
+test "an error that every failure has still groups them when a few share other lines" {
+  chatter = ["slow fixture", "slow fixture", "cached image", "cached image", "p", "q", "r", "s"]
+  failures = chatter.map(line => Failure {
+    name: line,
+    output: "{line}\nConnectionError: the database is down".bytes,
+  })
+
+  expect run([], failures).groups[0].members == [4, 5, 6, 7]
+}
