@@ -53,3 +53,38 @@ test "an error that every failure has still groups them when a few share other l
 
   expect run([], failures).groups[0].members == [4, 5, 6, 7]
 }
+
+// Lines that a failure may print without their being its error.
+table Chatter | text: Str {
+  fixture     | "slow fixture"
+  image       | "cached image"
+  retry       | "retrying after a timeout"
+  frame       | "at Suite.setUp"
+  heading     | "FAILED suite"
+  first_name  | "RUN login"
+  second_name | "RUN logout"
+  third_name  | "RUN search"
+}
+
+table Message | text: Str {
+  python      | "ConnectionError: the database is down"
+  java        | "java.io.IOException: Broken pipe"
+  go          | "panic: nil map"
+}
+
+type Chatters = List<Chatter> where it.size <= 2
+
+test "two failures with the same error message are never both left alone" (
+  most: Message,
+  outage: List<Chatters>,
+  others: List<(Message, Chatters)>,
+) {
+  night = outage.map(lines => (most, lines)) + others.first_items(2)
+  failures = night.map(((message, lines)) => Failure {
+    name: "test",
+    output: "{lines.map(line => line.text).join("\n")}\n{message.text}".bytes,
+  })
+
+  alone = run([], failures).groups.filter(group => group.members.size == 1)
+  expect Set.of(alone.map(group => night[group.members[0]].0)).size == alone.size
+}
