@@ -45,7 +45,8 @@ equally long ones, the one that's earliest in the file.
 For grouping, numbers and addresses become `<n>` and temporary paths `<tmp>`. A group forms around a
 line that many unmatched failures have and the other failures lack, and error messages count for
 most. A line that has been seen under two different tickets or groups is boilerplate, like a test
-runner's banner, and forms no group. So the groups get better as the known issues grow.
+runner's banner, and forms no group. For an error message such as `KeyError: 'user'`, only groups
+that formed around another such message count. The groups get better as the known issues grow.
 
 ## Drafting a signature
 

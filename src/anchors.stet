@@ -29,11 +29,19 @@ const error_words: List<Text> = [
 // runner's "ERROR: test_name" is only a heading.
 const message_marks: List<Text> = ["Error:", "Exception:", "error:", "fatal:", "panic:"]
 
+fn is_message(line: Str) -> Bool { message_marks.any(mark => line.contains(mark)) }
+
 // Returns how much a line counts for, by how likely it is to say what went wrong.
 pub fn error_weight(line: Str) -> Int {
-  if message_marks.any(mark => line.contains(mark)) { return 16 }
+  if is_message(line) { return 16 }
   lower = line.lower_ascii()
   if error_words.any(word => lower.contains(word)) { 4 } else { 1 }
+}
+
+// A group that formed around chatter doesn't show that its failures' error message is boilerplate.
+// A bare "error:" gets no such benefit, since runners sign off with "error: test failed".
+fn counts_as_cause(anchor: Str, line: Str) -> Bool {
+  is_message(anchor) or not is_message(line) or line.lower_ascii().starts_with("error:")
 }
 
 // A good anchor is in many waiting failures, and is missing from many other failures. The latter is
@@ -92,7 +100,7 @@ pub fn choose(samples: [Sample]) -> Map<Text, Int> {
       for line in samples[member].lines {
         edit use = uses[line]
         use.waiting -= 1
-        use.evidence.add(:anchor(rank))
+        if counts_as_cause(best.line, line) { use.evidence.add(:anchor(rank)) }
       }
     }
   }

@@ -24,6 +24,18 @@ test "a line that's in two groups doesn't join the failures that are left" {
   expect anchors_of(["end a", "end a", "end b", "end b", "end c", "end d"]) == ["a", "b"]
 }
 
+test "two groups make an error message boilerplate only if they have their own, or it's bare" {
+  for (line, first, second, is_anchor) in [
+    ("KeyError:", "a", "b", true),
+    ("KeyError:", "OSError:", "panic:", false),
+    ("error:", "a", "b", false),
+    ("Error:", "a", "b", false),
+  ] {
+    outputs = [first, first, second, second, "c", "d"].map(other => "{line} {other}")
+    expect anchors_of(outputs.map(output => output[..])).has(line) == is_anchor
+  }
+}
+
 test "a line is boilerplate under two tickets, but not under one" {
   expect anchors_of(["x a", "x b"], [("T-1", "x"), ("T-2", "x")]).is_empty()
   expect anchors_of(["x a", "x b"], [("T-1", "x"), ("T-1", "x")]) == ["x"]
@@ -50,7 +62,10 @@ fn plain_anchors(samples: [Sample]) -> List<Text> {
     for line in samples.flat_map(sample => sample.lines).sorted() {
       holders = List.filled_by(samples.size, at => at).filter(at => samples[at].lines.has(line))
       waiting = holders.count(at => causes[at] is none)
-      is_boilerplate = Set.of(holders.filter_map(at => causes[at])).size > 1
+      seen_with = holders
+        .filter_map(at => causes[at])
+        .filter(cause => line is not "KeyError:" | "panic:" or not is_chatter(cause))
+      is_boilerplate = Set.of(seen_with).size > 1
       score = waiting * (samples.size - holders.size).pow(2) * error_weight(line)
       if waiting >= 2 and not is_boilerplate and score > best_score {
         (best, best_score) = (line, score)
@@ -66,8 +81,25 @@ fn plain_anchors(samples: [Sample]) -> List<Text> {
   }
 }
 
+// Of the lines below, just the error messages end with a colon.
+fn is_chatter(cause: Str) -> Bool {
+  cause.starts_with("the anchor ") and not cause.ends_with(":")
+}
+
 // With so few lines, their scores often tie and overtake one another.
-type Line = a | b | c | d | e | abort | panic
+table Line  | text: Str {
+  a         | "a"
+  b         | "b"
+  c         | "c"
+  d         | "d"
+  e         | "e"
+  abort     | "abort"
+  panic     | "panic"
+  key_error | "KeyError:"
+  go_panic  | "panic:"
+  sign_off  | "error:"
+}
+
 type Lines = List<Line> where it.size <= 3
 type Outcome = first_ticket | second_ticket
 
@@ -83,7 +115,7 @@ test "the anchors are those of the plain version, in the same order" (
 }
 
 fn sample_of(lines: [Line], ticket: Text?) -> Sample {
-  sample(Set.of(lines).keys().map(line => line.name).join(" "), ticket)
+  sample(Set.of(lines).keys().map(line => line.text).join(" "), ticket)
 }
 
 test "a line that has lost some failures still groups the rest, after any that's now better" {
