@@ -376,6 +376,13 @@ test "a draft that's abandoned or never mended adds nothing" with scenarios {
   })
 }
 
+test "a draft that's given up is printed, since there's no other copy" with scenarios {
+  with_editor("TICKET: lost>IO-3: lock\\nIO-4: lots", () => {
+    expect run_command("draft known logs/d").stderr
+      .starts_with("triage: drafted: IO-3: lock\ntriage: drafted: IO-4: lots the lock\n")
+  })
+}
+
 test "an editor that fails adds nothing, and its draft is kept" with scenarios {
   with_editor("TICKET>QUIT", () => {
     result = run_command("draft known logs/d")
