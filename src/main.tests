@@ -394,6 +394,80 @@ test "an editor that fails adds nothing, and its draft is kept" with scenarios {
   })
 }
 
+// Lines that an engineer might save for logs/d.
+table Drafted  | line: Str {
+  good         | "IO-4: lost"
+  also_good    | "IO-5: the lock"
+  rival        | "IO-6: lost"
+  unnamed      | "TICKET: lock"
+  also_unnamed | "TICKET: the"
+  no_ticket    | "just words"
+  typo         | "IO-7: lots"
+}
+
+type Save = List<Drafted> where it.size <= 4
+type Saves = List<Save> where 1 <= it.size <= 4
+
+// Each time it's opened, it saves the next file in saves/, and keeps a copy as "last". When there
+// are none left, it quits without saving, and fails if there's a file "crash".
+fn scripted_editor() -> u8 {
+  {
+    next = io.list_names("saves").first_where(name => name != ".keep")
+    if next is some(name) {
+      io.copy_file(
+        "saves/{name}",
+        "{Env.get("APP_FILE") else panic("the shell is given the draft")}",
+      )
+      io.rename("saves/{name}", "last")
+    }
+
+    if next is none and io.exists("crash") { 1 } else { 0 }
+  } catch e {
+    panic("the editor can use its files: {e}")
+  }
+}
+
+fn draft_text(lines: [Drafted]) -> Text { lines.map(drafted => "{drafted.line}\n").join("") }
+
+fn with_saves(saves: [List<Drafted>], scene: fn()) {
+  scenarios.run(
+    main,
+    autostart: false,
+    settings: ["EDITOR=edit"],
+    files: [
+      ("known", known_file),
+      ("saves/.keep", ""),
+      ("/tmp/.keep", ""),
+      ("logs/d", "lost the lock\n"),
+    ],
+    other_programs: _ => scripted_editor(),
+    () => {
+      for index, lines in saves { write_file("saves/{index}", draft_text(lines)) }
+      scene()
+    },
+  )
+}
+
+test "however a draft ends, each line that was last saved is added or printed" (
+  saves: Saves,
+  crashes: Bool,
+) with scenarios {
+  with_saves(saves, () => {
+    if crashes { write_file("crash", "") }
+    result = run_command("draft known logs/d")
+    known = read_file("known") else panic("the known issues are never removed")
+    last = read_file("last") else panic("the editor was opened")
+    expect result.exit_code == 0 or known == known_file
+    for line in last.lines() {
+      expect if result.exit_code == 0 {
+        known.lines().has(line)
+      } else {
+        result.stderr.lines().has("triage: drafted: {line}")
+      }
+    }
+  })
+}
+
 test "drafting needs an editor" with scenarios {
   with_tool(() => {
     write_file("logs/new", "boom")
