@@ -29,4 +29,4 @@
 - A line with no letters outside its masks is never shared, so a failure that printed nothing is a group of its own.
 - A report shows at most three of a group's shared lines, each cut at 200 bytes, with control characters and bytes that aren't UTF-8 replaced. Those are replaced in file names too, so two names may look alike.
 - A draft may add several signatures. `TICKET` can't be a ticket's name. If the same mistake is saved twice, the draft is given up.
-- A signature that another ticket already has isn't added. If an addition can't be saved, its lines are printed so that they aren't lost.
+- A signature that another ticket already has isn't added. If a draft is given up or can't be added, the lines that were last saved are printed so that they aren't lost.

@@ -32,21 +32,34 @@ fn open(text: Str) -> Text {
   }
 }
 
+// For when a draft can't be added. The editor's file is gone by then, so this is the only copy.
+pub fn print_drafted(lines: [Text]) {
+  for line in lines { io.print_error("triage: drafted: {line}") }
+}
+
 // A draft with a problem is opened again, so that a typo doesn't lose it. The same problem twice
 // ends that, since the editor may be a script.
-pub fn draft_entries(number: Int, group: Group, failures: [Failure]) -> List<Entry> {
-  template = drafts.template(number, group, failures)
-  var draft = open(template), problems = List<Problem>()
-  if draft == template { fail Abandoned.nothing_drafted }
+fn edit_until_fit(edit draft: Text, group: Group, failures: [Failure]) -> List<Entry> {
+  var problems = List<Problem>()
   loop {
-    entries = drafts.read(draft, group, failures) catch problem {
+    return drafts.read(draft, group, failures) catch problem {
       if problems.has(problem) { fail Abandoned.not_mended(problem) }
       draft = open(drafts.with_problem(draft, problem))
       problems.push(problem)
       continue
     }
-
-    if entries.is_empty() { fail Abandoned.nothing_drafted }
-    return entries
   }
+}
+
+pub fn draft_entries(number: Int, group: Group, failures: [Failure]) -> List<Entry> {
+  template = drafts.template(number, group, failures)
+  var draft = open(template)
+  if draft == template { fail Abandoned.nothing_drafted }
+  entries = edit_until_fit(edit draft, group, failures) catch e {
+    print_drafted(known_issues.uncommented_lines(draft))
+    fail e
+  }
+
+  if entries.is_empty() { fail Abandoned.nothing_drafted }
+  entries
 }

@@ -61,6 +61,13 @@ fn trimmed(line: Str) -> Str {
   rest
 }
 
+// Returns the lines that were meant as entries, whether or not they're well formed.
+pub fn uncommented_lines(text: Str) -> List<Text> {
+  text.split('\n')
+    .map(line => "{trimmed(line)}")
+    .filter(line => not line.is_empty() and not is_comment(line))
+}
+
 // Returns the entries in the order in which they were registered.
 pub fn parse(text: Str) -> List<Entry> {
   claim succeeds == is_valid(text.bytes)

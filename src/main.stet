@@ -67,8 +67,7 @@ fn draft(known: Path, outputs: [cli.File], number: GroupNumber) {
   group = before.groups.get(number - 1) else fail NoSuchGroup { number, count: before.groups.size }
   additions = editor.draft_entries(number, group, failures)
   storage.register(known, additions) catch e {
-    // The editor's file is gone, so this is the only copy.
-    for addition in additions { io.print_error("triage: drafted: {addition.line()}") }
+    editor.print_drafted(additions.map(addition => addition.line()))
     fail e
   }
 

@@ -360,18 +360,20 @@ test "a draft with a mistake is opened again" with scenarios {
   })
 }
 
-table Failed      | edits: Str                | reason: Str {
-  unchanged       | ""                        | "no signature was drafted"
-  commented_out   | "TICKET: >#"              | "no signature was drafted"
-  unnamed         | "TICKET: lost>TICKET:"    | "replace TICKET with the ticket's name"
-  not_an_entry    | "TICKET: lost>lost"       | "expected TICKET: signature, but found: lost the lock"
-  never_occurring | "TICKET: lost>IO-4: lots" | "no failure in the group has this text: lots the lock"
+table Failed      | edits: Str                | drafted: Str          | reason: Str {
+  unchanged       | ""                        | ""                    | "no signature was drafted"
+  commented_out   | "TICKET: >#"              | ""                    | "no signature was drafted"
+  unnamed         | "TICKET: lost>TICKET:"    | "TICKET: the lock"    | "replace TICKET with the ticket's name"
+  not_an_entry    | "TICKET: lost>lost"       | "lost the lock"       | "expected TICKET: signature, but found: lost the lock"
+  never_occurring | "TICKET: lost>IO-4: lots" | "IO-4: lots the lock" | "no failure in the group has this text: lots the lock"
 }
 
 test "a draft that's abandoned or never mended adds nothing" with scenarios {
   case = each(Failed.all)
   with_editor(case.edits, () => {
-    expect run_command("draft known logs/d") == refusal(1, "nothing was added: {case.reason}")
+    printed = if case.drafted.is_empty() { "" } else { "drafted: {case.drafted}\ntriage: " }
+    expect run_command("draft known logs/d")
+      == refusal(1, "{printed}nothing was added: {case.reason}")
     expect read_file("known") == known_file
   })
 }
