@@ -450,6 +450,18 @@ fn with_saves(saves: [List<Drafted>], scene: fn()) {
   )
 }
 
+test "a draft is opened again for another line with no ticket" with scenarios {
+  with_saves([[:unnamed, :also_unnamed], [:good, :also_unnamed], [:good, :also_good]], () => {
+    expect run_command("draft known logs/d").exit_code == 0
+  })
+}
+
+test "a draft is opened again if it gives one signature to two tickets" with scenarios {
+  with_saves([[:good, :rival], [:rival]], () => {
+    expect run_command("draft known logs/d").exit_code == 0
+  })
+}
+
 test "however a draft ends, each line that was last saved is added or printed" (
   saves: Saves,
   crashes: Bool,
