@@ -410,17 +410,26 @@ table Drafted  | line: Str {
 type Save = List<Drafted> where it.size <= 4
 type Saves = List<Save> where 1 <= it.size <= 4
 
+// Returns the draft without the first line that the complaint at its top is about.
+fn without_mistake(draft: Str) -> Text {
+  var lines = draft.lines().map(line => "{line}")
+  complaint = lines.remove(0)
+  mistake = lines.find_where(line => complaint.ends_with(": {line.cut_text(": ").1 else line}"))
+  if mistake is some(at) { _ = lines.remove(at) }
+  lines.join("\n")
+}
+
 // Each time it's opened, it saves the next file in saves/, and keeps a copy as "last". When there
-// are none left, it quits without saving, and fails if there's a file "crash".
+// are none left, it mends a mistake if there's a file "mend", and fails if there's one "crash".
 fn scripted_editor() -> u8 {
   {
+    draft: Path = "{Env.get("APP_FILE") else panic("the shell is given the draft")}"
     next = io.list_names("saves").first_where(name => name != ".keep")
     if next is some(name) {
-      io.copy_file(
-        "saves/{name}",
-        "{Env.get("APP_FILE") else panic("the shell is given the draft")}",
-      )
+      io.copy_file("saves/{name}", draft)
       io.rename("saves/{name}", "last")
+    } else if io.exists("mend") {
+      io.save(draft, without_mistake(io.read_text(draft)))
     }
 
     if next is none and io.exists("crash") { 1 } else { 0 }
@@ -459,6 +468,15 @@ test "a draft is opened again for another line with no ticket" with scenarios {
 test "a draft is opened again if it gives one signature to two tickets" with scenarios {
   with_saves([[:good, :rival], [:rival]], () => {
     expect run_command("draft known logs/d").exit_code == 0
+  })
+}
+
+test "an engineer who mends each mistake that's named gets the rest added" (above: Save)
+    with scenarios {
+  with_saves([Set.of(above + [Drafted.good]).keys()], () => {
+    write_file("mend", "")
+    expect run_command("draft known logs/d").exit_code == 0
+    expect read_file("known") is some(known) and known.contains(": lost\n")
   })
 }
 
