@@ -28,5 +28,5 @@
 - A temporary path is one that goes through a folder named tmp or temp, /var/folders or /dev/shm. It ends at a blank, a control character, a quote, a bracket or one of `,;:=|`. The `\n`, `\r` and `\t` of quoted text end it too, except in a Windows path with single backslashes. Letters such as é or ж are only part of it between the temporary folder and the last slash, and Chinese, Japanese and punctuation outside ASCII never are, so that words which touch a path aren't hidden.
 - A line with no letters outside its masks is never shared, so a failure that printed nothing is a group of its own.
 - A report shows at most three of a group's shared lines, each cut at 200 bytes, with control characters and bytes that aren't UTF-8 replaced. Those are replaced in file names too, so two names may look alike.
-- A draft may add several signatures. `TICKET` can't be a ticket's name. If the same mistake is saved twice, the draft is given up.
+- A draft may add several signatures. `TICKET` can't be a ticket's name, and one signature can't be given to two tickets. If the same mistake is saved twice, the draft is given up.
 - A signature that another ticket already has isn't added. If a draft is given up or can't be added, the lines that were last saved are printed so that they aren't lost.

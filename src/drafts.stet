@@ -9,13 +9,15 @@ const placeholder = "TICKET"
 const max_names = 10
 const sample_lines = 40
 
-pub type Problem = not_an_entry(Text) | no_ticket | never_occurs(Text)
+// Each holds the text that it's about, so that two mistakes of one kind aren't taken for the same.
+pub type Problem = not_an_entry(Text) | no_ticket(Text) | never_occurs(Text) | two_tickets(Text)
 
 pub fn Problem.message(self) -> Text {
   match self {
     :not_an_entry(line) => "expected TICKET: signature, but found: {line}"
-    :no_ticket => "replace {placeholder} with the ticket's name"
+    :no_ticket(signature) => "replace {placeholder} with the ticket's name for: {signature}"
     :never_occurs(signature) => "no failure in the group has this text: {signature}"
+    :two_tickets(signature) => "only one ticket can have this signature: {signature}"
   }
 }
 
@@ -59,7 +61,11 @@ pub fn template(number: Int, group: Group, failures: [Failure]) -> Text {
 pub fn read(draft: Str, group: Group, failures: [Failure]) -> List<Entry> {
   entries = known_issues.parse(draft) catch line { fail Problem.not_an_entry(line.text) }
   for entry in entries {
-    if entry.ticket == placeholder { fail Problem.no_ticket }
+    if entry.ticket == placeholder { fail Problem.no_ticket(entry.signature) }
+    if entries.any(other => other.signature == entry.signature and other.ticket != entry.ticket) {
+      fail Problem.two_tickets(entry.signature)
+    }
+
     if not group.members.any(member => failures[member].output.contains(entry.signature)) {
       fail Problem.never_occurs(entry.signature)
     }

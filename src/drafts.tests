@@ -48,7 +48,7 @@ test "a repeated line counts once" {
 
 test "a draft that wouldn't label any of the group is refused" {
   expect read_lines("is full") fails Problem.not_an_entry("is full")
-  expect read_lines("TICKET: is full") fails Problem.no_ticket
+  expect read_lines("TICKET: is full") fails Problem.no_ticket("is full")
   expect read_lines("A-1: disk <n> is full") fails Problem.never_occurs("disk <n> is full")
   expect read_lines("A-1: is full\nA-1: unrelated") fails Problem.never_occurs("unrelated")
 }

@@ -363,7 +363,7 @@ test "a draft with a mistake is opened again" with scenarios {
 table Failed      | edits: Str                | drafted: Str          | reason: Str {
   unchanged       | ""                        | ""                    | "no signature was drafted"
   commented_out   | "TICKET: >#"              | ""                    | "no signature was drafted"
-  unnamed         | "TICKET: lost>TICKET:"    | "TICKET: the lock"    | "replace TICKET with the ticket's name"
+  unnamed         | "TICKET: lost>TICKET:"    | "TICKET: the lock"    | "replace TICKET with the ticket's name for: the lock"
   not_an_entry    | "TICKET: lost>lost"       | "lost the lock"       | "expected TICKET: signature, but found: lost the lock"
   never_occurring | "TICKET: lost>IO-4: lots" | "IO-4: lots the lock" | "no failure in the group has this text: lots the lock"
 }
