@@ -327,6 +327,14 @@ test "a draft is added to what someone else saved while the editor was open" wit
   })
 }
 
+test "a draft doesn't take credit for a failure that a newer, longer signature has" with scenarios {
+  with_editor("TICKET: lost the>IO-4:", () => {
+    write_file("meanwhile", "NEW-1: lost the")
+    expect run_command("draft known logs/d").stdout
+      == "Added IO-4: lock\n\n1 failure: 1 known, 0 unmatched\n"
+  })
+}
+
 table Spoiled | contents: [u8]       | exit_code: Int | message: Str {
   malformed   | "A-1: a\noops"       | 2              | "known:2: expected TICKET: signature"
   not_utf8    | [0xff]               | 2              | "known: it isn't UTF-8 text"
