@@ -335,6 +335,28 @@ test "a draft doesn't take credit for a failure that a newer, longer signature h
   })
 }
 
+// What someone else may register while "IO-3: the disk is full" is being drafted.
+table Rival | line: Str {
+  shorter   | "NEW-1: job"
+  as_long   | "NEW-2: 2: the disk is f"
+  longer    | "NEW-3: job 1: the disk is full"
+  unrelated | "NEW-4: lock"
+  same      | "IO-3: the disk is full"
+}
+
+test "a draft reports what label then does, whatever was saved meanwhile" (rivals: List<Rival>)
+    with scenarios {
+  with_editor("TICKET>IO-3", () => {
+    write_file("meanwhile", rivals.map(rival => rival.line).join("\n"))
+    drafted = run_command("draft known logs").stdout.split_text("\n\n").list()
+    labeled = run_command("label known logs").stdout.split_text("\n\n").list()
+    section = labeled.first_where(block => block.starts_with("IO-3: ")) else panic("logs/c has it")
+    expect drafted.size == 2 and drafted.last() == labeled.last()
+    expect drafted[0].replace(" (was NEW-1)", "") == "Added {section}"
+    expect drafted[0].contains("logs/c (was NEW-1)") == rivals.has(:shorter)
+  })
+}
+
 table Spoiled | contents: [u8]       | exit_code: Int | message: Str {
   malformed   | "A-1: a\noops"       | 2              | "known:2: expected TICKET: signature"
   not_utf8    | [0xff]               | 2              | "known: it isn't UTF-8 text"
