@@ -63,17 +63,15 @@ fn draft(known: Path, outputs: [cli.File], number: GroupNumber) {
 
   entries = storage.read_known(known)
   failures = storage.read_failures(outputs, known)
-  before = triage.run(entries, failures)
-  group = before.groups.get(number - 1) else fail NoSuchGroup { number, count: before.groups.size }
+  groups = triage.run(entries, failures).groups
+  group = groups.get(number - 1) else fail NoSuchGroup { number, count: groups.size }
   additions = editor.draft_entries(number, group, failures)
-  storage.register(known, additions) catch e {
+  change = storage.register(known, additions) catch e {
     editor.print_drafted(additions.map(addition => addition.line()))
     fail e
   }
 
-  extended = entries + additions
-  after = triage.run(extended, failures)
-  print(report.render_additions(extended, entries.size, failures, before, after))
+  print(report.render_additions(additions, change.before, change.after, failures))
 }
 
 fn run(command: Command) {

@@ -353,7 +353,8 @@ test "a draft reports what label then does, whatever was saved meanwhile" (rival
     section = labeled.first_where(block => block.starts_with("IO-3: ")) else panic("logs/c has it")
     expect drafted.size == 2 and drafted.last() == labeled.last()
     expect drafted[0].replace(" (was NEW-1)", "") == "Added {section}"
-    expect drafted[0].contains("logs/c (was NEW-1)") == rivals.has(:shorter)
+    expect drafted[0].contains("logs/c (was NEW-1)")
+      == (rivals.has(:shorter) and not rivals.has(:same))
   })
 }
 

@@ -116,22 +116,27 @@ pub fn render(entries: [Entry], failures: [Failure], triage: Triage) -> Text {
   text_of(lines + [summary(triage)])
 }
 
-// Lists the failures that each entry from `first_new` on labels. A new signature may be longer than
-// an old one, and so take a failure from another ticket.
+// Lists the failures that each addition labels. A new signature may be longer than an old one, and
+// so take a failure from another ticket.
 pub fn render_additions(
+  additions: [Entry],
+  old_entries: [Entry],
   entries: [Entry],
-  first_new: Int,
   failures: [Failure],
-  before: Triage,
-  after: Triage,
 ) -> Text {
+  old_labels = matching.label_all(old_entries, failures)
+  after = triage.run(entries, failures)
   var lines = List<Text>()
-  for position in first_new..entries.size {
-    lines.push("Added {entries[position].line()}")
+  for addition in additions {
+    lines.push("Added {addition.line()}")
     for index, failure in failures {
-      if after.labels[index] != position { continue }
-      note = before.labels[index].map(earlier => " (was {entries[earlier].ticket})")
-      lines.push("  {failure.name}{note else ""}")
+      if after.labels[index].map(position => entries[position]) != addition { continue }
+      note = match old_labels[index].map(position => old_entries[position]) {
+        some(earlier) if earlier != addition => " (was {earlier.ticket})"
+        else => ""
+      }
+
+      lines.push("  {failure.name}{note}")
     }
 
     lines.push("")

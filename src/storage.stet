@@ -22,13 +22,17 @@ pub fn read_known(path: Path) -> List<Entry> {
   parse_known(path, io.read_text(path))
 }
 
+// The file's entries on either side of a save. Others may have changed it since it was first read.
+pub data Change { before: List<Entry>, after: List<Entry> }
+
 // Other runs wait their turn, and a crash leaves the old file or the new one.
-pub fn register(path: Path, additions: [Entry]) {
+pub fn register(path: Path, additions: [Entry]) -> Change {
   claim never uses files except [io.update]
   claim if succeeds {
     any io.update(updated, _, _, _) returned _ { updated == path }
   }
 
+  var change = Change { before: [], after: [] }
   io.update(path, contents => {
     // What's saved is built from what the file holds now, and not from what was read earlier.
     claim if succeeds {
@@ -43,8 +47,11 @@ pub fn register(path: Path, additions: [Entry]) {
       fail InvalidKnownFile { name: path.display(), line_number: line.number }
     }
 
+    change = Change { before: parse_known(path, text), after: parse_known(path, updated) }
     updated.into_bytes()
   })
+
+  change
 }
 
 fn is_hidden(name: Str) -> Bool { name.starts_with(".") or name.contains("/.") }
