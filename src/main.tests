@@ -55,6 +55,12 @@ test "hidden files, repeated names and the known issues aren't failures" with sc
   })
 }
 
+test "a file that's named in two ways is one failure" with scenarios {
+  with_tool(() => {
+    expect run_command("label known logs ./logs/db") == run_command("label known logs")
+  })
+}
+
 test "input that can't be used ends the run with 2" with scenarios {
   with_tool(() => {
     expect run_command("label typo logs") == refusal(2, "typo: no such file or folder")

@@ -36,6 +36,13 @@ for target in ../logs/a missing; do
   grep -q '^triage: linked/b: ' err
 done
 
+# A run that's also reached through a link to its folder counts once.
+mkdir -p runs/7
+echo refused > runs/7/a
+ln -s 7 runs/latest
+"$PROGRAM" label known runs/* "$PWD/runs/7/a" > out
+grep -qx '1 failure: 1 known, 0 unmatched' out
+
 # This editor makes a typo, and mends it once it's been told.
 cat > editor <<'END'
 if grep -q '^# NOT ADDED: no failure in the group has this text: lots the lock$' "$1"; then
