@@ -22,7 +22,7 @@
 - A byte-order mark at the start of any line of the known issues or a draft is ignored.
 - A line that begins with `#` is a comment, unless a digit follows, as in `#1234: out of memory`.
 - The known issues must exist and be UTF-8. One malformed line, or one output that can't be read, stops the run, so that no report is silently incomplete.
-- Folders are read with their subfolders. Hidden files and folders in them, and the known issues' own file, are skipped. A link that leads out of its folder is refused. A path that's given twice with the same spelling counts once.
+- Folders are read with their subfolders. Hidden files and folders in them, and the known issues' own file, are skipped. A link that leads out of its folder is refused. A file that's reached by two paths counts once, but a link to a file is a failure of its own.
 - Output may be any bytes, and lines that differ in bytes that aren't UTF-8 are different. Color codes are ignored in grouping, but not in the search for signatures.
 - An address is a `0x` number, an IP or MAC address, a UUID or a hash of seven or more hexadecimal digits. Seven letters with no digit, as in "defaced", are a word. Numbers and addresses that are joined by one of `.,:+-/` get a single mask.
 - A temporary path is one that goes through a folder named tmp or temp, /var/folders or /dev/shm. It ends at a blank, a control character, a quote, a bracket or one of `,;:=|`. The `\n`, `\r` and `\t` of quoted text end it too, except in a Windows path with single backslashes. Letters such as é or ж are only part of it between the temporary folder and the last slash, and Chinese, Japanese and punctuation outside ASCII never are, so that words which touch a path aren't hidden.

@@ -1,5 +1,6 @@
 // Reads and updates the files that the command line names.
 import cli
+import file_details
 import io
 import ./known_issues { Entry }
 import ./matching { Failure }
@@ -65,16 +66,23 @@ fn files_at(path: Path) -> List<Path> {
     .map(entry => entry.path)
 }
 
+// Returns the same text however the path is spelled. A link to a file is a failure of its own,
+// since a store may keep one copy of several tests' equal outputs.
+fn identity(path: Path) -> Text {
+  is_plain_file = file_details.metadata(path, follow: false)?.kind == :file
+  if is_plain_file { io.real_path(path) } else { path.display() }
+}
+
 // Reads a failure from each file, and names it by its path. The known issues may be kept in the
 // same folder, and aren't a failure.
 pub fn read_failures(outputs: [cli.File], known: Path) -> List<Failure> {
   var failures = List<Failure>(), seen = Set<Text>()
   for output in outputs {
     for path in files_at(output.path()) {
-      name = path.display()
-      if seen.has(name) or io.is_same_file(path, known) { continue }
-      seen.add(name)
-      failures.push(Failure { name, output: io.read(path) })
+      key = identity(path)
+      if seen.has(key) or io.is_same_file(path, known) { continue }
+      seen.add(key)
+      failures.push(Failure { name: path.display(), output: io.read(path) })
     }
   }
 

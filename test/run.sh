@@ -21,6 +21,10 @@ echo refused > pipe &
 wait
 grep -qx '1 failure: 1 known, 0 unmatched' out
 
+# So is an open descriptor, as from a shell's <(command).
+echo refused | "$PROGRAM" label known /dev/fd/3 /dev/fd/4 3<&0 4< logs/a > out
+grep -qx '2 failures: 2 known, 0 unmatched' out
+
 # A link is followed inside its folder. One that leads out of it, or nowhere, stops the run.
 mkdir linked
 echo refused > linked/a
