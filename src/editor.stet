@@ -52,6 +52,14 @@ fn edit_until_fit(edit draft: Text, group: Group, failures: [Failure]) -> List<E
 }
 
 pub fn draft_entries(number: Int, group: Group, failures: [Failure]) -> List<Entry> {
+  // Only a draft that was found fit for this group gets out.
+  claim if succeeds {
+    last drafts.read(_, checked, among) returned fit
+      and fit == result
+      and identical(checked, group)
+      and identical(among, failures)
+  }
+
   template = drafts.template(number, group, failures)
   var draft = open(template)
   if draft == template { fail Abandoned.nothing_drafted }

@@ -29,6 +29,7 @@ pub data Change { before: List<Entry>, after: List<Entry> }
 // Other runs wait their turn, and a crash leaves the old file or the new one.
 pub fn register(path: Path, additions: [Entry]) -> Change {
   claim never uses files except [io.update]
+  claim before io.update(updated, _, _, _) { updated == path }
   claim if succeeds {
     any io.update(updated, _, _, _) returned _ { updated == path }
   }
