@@ -246,9 +246,10 @@ fn pieces(line: [u8]) -> List<Piece> {
     invariant every kept in literal_start..at { not line[kept].is_digit() }
 
     piece = hidden_piece(line[at..], previous) else {
-      is_escape = starts_with_escape(line[at..])
-      previous = if is_escape { '\n' } else { line[at] }
-      at += if is_escape { 2 } else { 1 }
+      // A doubled backslash is passed over whole, as path_end does, so the two see the same
+      // escapes.
+      previous = if starts_with_escape(line[at..]) { '\n' } else { line[at] }
+      at += if line[at..] is ['\\', '\\' | 'n' | 'r' | 't', ..] { 2 } else { 1 }
       continue
     }
 
