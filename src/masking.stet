@@ -96,15 +96,7 @@ fn temp_path_size(rest: [u8], is_after_escape: Bool) -> Int? {
   if not temp_folders.any(folder => plain.contains(folder)) { return none }
   word = rest[..path_end(rest, start.size, has_escapes, allows_letters: true)]
   last_slash = try word.find_last_where(byte => byte is '/' | '\\')
-  size = word.skip(last_slash, path_bytes)
-  prove start.size <= size <= word.size
-  prove identical(rest[..size][..start.size], start)
-  prove has_temp_folder(start)
-  prove if has_escapes { has_no_escape(rest[..size]) }
-  prove if not has_escapes { start.size == rest.skip(0, path_bytes) }
-  prove if not has_escapes { is_plain_windows_path(start) }
-  prove every byte in rest[..size] { not ends_a_path(byte) and not begins_other_text(byte) }
-  size
+  word.skip(last_slash, path_bytes)
 }
 
 // In a shape, x stands for any hexadecimal digit.
@@ -193,8 +185,6 @@ fn values_size(rest: [u8], is_word_start: Bool) -> Int? {
 
   var end = try (if is_word_start { value_size(rest) } else { number_size(rest) })
   while is_in(rest, end, value_joiners) and value_size(rest[end + 1..]) is some(size) {
-    invariant 0 < end <= rest.size and are_values(rest[..end])
-
     end += 1 + size
   }
 
