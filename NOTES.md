@@ -1,10 +1,14 @@
 # Notes
 
 ## Open questions about the spec
-- **Must failures that share any line be grouped?** The spec only says that a group has a shared line. Every test prints its runner's banner, so grouping by any line would make one useless group. Here, boilerplate groups nothing (README.md says how it's recognized).
+- **Must failures that share any line be grouped?** The spec only says that a group has a shared line. Every test prints its runner's banner, so grouping by any line would make one useless group. Here, boilerplate groups nothing (README.md says how it's recognized). That errs both ways. With few known issues, unrelated failures can be grouped by a banner alone. And an error that nearly every failure has can be taken for a banner, unless it reads like `KeyError:`, `Exception:`, `fatal:` or `panic:`.
 - **Is "longer" in characters or bytes?** Here it's characters (Unicode code points).
 - **How does the failure output arrive?** Here it's a file for each failed test.
 - **Can a signature span lines?** Here it can't. Register a two-line stack frame by its more telling line.
+- **Should a signature match through color codes, or in UTF-16 output?** Here it doesn't, since the spec says that it occurs in the output. So text that's copied from a terminal can miss, and the failure is reported as unmatched.
+- **Which paths are temporary?** Here it goes by a folder's name. So `src/temp/parser.py` and a URL with `/temp/` are hidden, while GitHub's `_temp` and a `$TMPDIR` of another name aren't. The alternative is an option that names the folders.
+- **Should a ticket's name have a pattern?** Here any word will do, so a pasted `KeyError: 'user'` registers `'user'` under the ticket KeyError.
+- **Should more links be followed?** Here the run stops at a link to a folder inside a folder of outputs, and at a named link that leads from /tmp to somewhere else. Allowing the second means letting the tool read any file.
 
 ## Rules that must always hold
 1. The signature that a failure is labeled with occurs in its output, and a failure in which any signature occurs gets a label.
@@ -18,15 +22,17 @@
 9. Any signatures and outputs that can be read get a report.
 
 ## Other rules
+- A line of the known issues ends with LF or CR LF, and not with CR alone.
 - A ticket's name is one word. Blanks around a signature aren't part of it, and its case matters.
 - A byte-order mark at the start of any line of the known issues or a draft is ignored.
 - A line that begins with `#` is a comment, unless a digit follows, as in `#1234: out of memory`.
 - The known issues must exist and be UTF-8. One malformed line, or one output that can't be read, stops the run, so that no report is silently incomplete.
 - Folders are read with their subfolders. Hidden files and folders in them, and the known issues' own file, are skipped. A link that leads out of its folder is refused. A file that's reached by two paths counts once, but a link to a file is a failure of its own.
 - Output may be any bytes, and lines that differ in bytes that aren't UTF-8 are different. Color codes are ignored in grouping, but not in the search for signatures.
-- An address is a `0x` number, an IP or MAC address, a UUID or a hash of seven or more hexadecimal digits. Seven letters with no digit, as in "defaced", are a word. Numbers and addresses that are joined by one of `.,:+-/` get a single mask.
-- A temporary path is one that goes through a folder named tmp or temp, /var/folders or /dev/shm. It ends at a blank, a control character, a quote, a bracket or one of `,;:=|`. The `\n`, `\r` and `\t` of quoted text end it too, except in a Windows path with single backslashes. Letters such as é or ж are only part of it between the temporary folder and the last slash, and Chinese, Japanese and punctuation outside ASCII never are, so that words which touch a path aren't hidden.
-- A line with no letters outside its masks is never shared, so a failure that printed nothing is a group of its own.
+- An address is a `0x` number, an IP or MAC address, a UUID or a hash of seven or more hexadecimal digits. Seven letters with no digit, as in "defaced", are a word. Numbers and addresses that are joined by one of `.,:+-/` get a single mask. A name that's also a valid IPv6 address, such as `e2e::add`, is masked.
+- A temporary path is one that goes through a folder named tmp or temp, /var/folders or /dev/shm. It ends at a blank, a control character, a quote, a bracket or one of `,;:=|`. The `\n`, `\r` and `\t` of quoted text end it too, unless a single backslash comes before the temporary folder, as on Windows. The `\\n` of text that's quoted twice doesn't. Letters such as é or ж are only part of it between the temporary folder and the last slash, and Chinese, Japanese and punctuation outside ASCII never are, so that words which touch a path aren't hidden.
+- A line with no letters outside its masks is never shared, so a failure that printed nothing is a group of its own. Any character outside ASCII counts as a letter here.
 - A report shows at most three of a group's shared lines, each cut at 200 bytes, with control characters and bytes that aren't UTF-8 replaced. Those are replaced in file names too, so two names may look alike.
 - A draft may add several signatures. `TICKET` can't be a ticket's name, and one signature can't be given to two tickets. If the same mistake is saved twice, the draft is given up.
+- An addition replaces the known issues' file with a new one, so a hard link to it keeps the old text.
 - A signature that another ticket already has isn't added. If a draft is given up or can't be added, the lines that were last saved are printed so that they aren't lost.

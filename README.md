@@ -61,15 +61,15 @@ Replace `TICKET` with the ticket's name, say `OPS-3`, and save. The line is appe
 
     5 failures: 4 known, 1 unmatched in 1 group
 
-A signature that occurs in none of the group's failures is refused, and the editor opens again. If a
-new signature takes a failure from another ticket, that's shown as `(was NET-12)`. The groups are
-numbered from the largest, so their numbers change after an addition. Without `--group` you get the
-first.
+A signature that occurs in none of the group's failures is refused, and the editor opens again. If
+you give up then, your lines are printed so that you can use them later. If a new signature takes a
+failure from another ticket, that's shown as `(was NET-12)`. The groups are numbered from the
+largest, so their numbers change after an addition. Without `--group` you get the first.
 
 The exit code is 0 on success, even with unmatched failures, 1 if a draft added nothing, and 2 for a
 wrong argument or a file that can't be read or written.
 
-All the output is held in memory. 900 failures with 750 MB of output and 5,000 signatures took 14
+All the output is held in memory. 900 failures with 750 MB of output and 5,000 signatures took 21
 seconds and 2.8 GB. Megabytes of signatures can take up to 4 GB more, and are then searched for in
 several passes.
 
@@ -95,7 +95,8 @@ tested, against a slow, plain version. So is that a triage ends.
 
 **Masking.** Proved, against a separate description in src/masking_rules.stet:
 - A masked line is a printed line with only numbers, addresses, temporary paths, color codes and
-  the blanks around it hidden. Every other byte is kept, in order, and no digit is left.
+  the blanks around it hidden. Every other byte is kept, in order, and no digit is left. These are
+  known by their shape alone (NOTES.md), so text that has the same shape is hidden too.
 - Every printed line that still has a letter once it's masked is among its output's masked lines.
 - Two lines with no slash, backslash or escape code are never masked alike if they differ in a
   letter, other than the hexadecimal ones and x, X, T and n.
@@ -119,10 +120,11 @@ sections and of shared lines, the cutting of long lines, and all that `draft` pr
 - The text that `draft` saves begins with the file's text at that moment, unchanged. It reads back
   as the old entries, in their order, followed only by additions, and it has every addition.
 - Making that text fails only if the old one is malformed, or another ticket has the signature.
-- `draft` registers just the entries that came from the editor. The program writes nothing else but
-  the editor's temporary file.
+- `draft` registers just the entries of a draft that passed its checks. The program writes no file
+  but the known issues and the editor's temporary one.
 
-Only tested: that a signature which another ticket has is refused, the suggestions, the editor, and
-that the file survives a crash, a full disk or two drafts at once.
+Only tested: that a signature which another ticket has is refused, the suggestions, the editor, that
+a draft which isn't added is printed, and that the file survives a crash, a full disk or two drafts
+at once.
 
 Checked on every draft: each new signature occurs in at least one of the group's failures.
