@@ -65,3 +65,76 @@ test "failures with an anchor are together exactly if their first anchor is the 
     for index, first in firsts { expect members.has(index) == (first == firsts[members[0]]) }
   }
 }
+
+// A slow, plain version of `group`, given the anchors.
+fn plain_groups(samples: [Sample]) -> List<Members> {
+  by_rank = anchors.choose(samples).keys()
+  unmatched = List.filled_by(samples.size, at => at).filter(at => samples[at].ticket is none)
+  var groups = unmatched
+    .group_by(at => {
+      lines = samples[at].lines
+      if by_rank.first_where(anchor => lines.has(anchor)) is some(anchor) { return "at {anchor}" }
+      if lines.is_empty() { "only {at}" } else { "just {lines.sorted()}" }
+    })
+    .values()
+
+  var outage = List<Int>(), best_score = -1
+  for line in samples.flat_map(sample => sample.lines).sorted() {
+    holders = samples.filter(sample => sample.lines.has(line))
+    alone = unmatched.filter(at => groups.has([at]) and samples[at].lines.has(line))
+    score = alone.size * (samples.size - holders.size).pow(2) * anchors.error_weight(line)
+    if holders.all(holder => holder.ticket is none)
+        and 2 * alone.size > unmatched.size
+        and score > best_score {
+      (outage, best_score) = (alone, score)
+    }
+  }
+
+  groups.retain(members => not outage.has(members[0]))
+  if not outage.is_empty() { groups.push(outage) }
+  groups.sorted_by(members => (-members.size, members[0]))
+}
+
+// Lines that nearly every failure prints, with each of the weights that a line can have.
+table Common | text: Str {
+  down       | "down"
+  banner     | "banner"
+  abort      | "abort"
+  sign_off   | "error:"
+}
+
+// How a failure differs from one that prints its own name and all of the common lines.
+type Oddity = lacks(Common) | has_only(Common) | labeled(Common?) | nameless | silent
+type Oddities = List<Oddity> where it.size <= 4
+type OutageSize = Int where 3 <= it <= 12
+
+fn odd_sample(oddity: Oddity, name: Str) -> Sample {
+  common = Common.all.filter(line => match oddity {
+    :lacks(missing) => line != missing
+    :has_only(only) => line == only
+    :labeled(only) => only == line
+    :nameless => true
+    :silent => false
+  })
+
+  own: List<Text> = if oddity is :nameless | :silent { [] } else { [name] }
+  Sample {
+    lines: own + common.map(line => "{line.text}"),
+    ticket: if oddity is :labeled(_) { "T-1" } else { none },
+  }
+}
+
+// The two pairs come to be grouped first, which makes boilerplate of the common lines.
+test "an outage among chatter is grouped as in the plain version" (
+  oddities: Oddities,
+  size: OutageSize,
+) {
+  names = ["slow", "slow", "cached", "cached"] + List.filled_by(size, at => "test {at}")
+  samples = List.filled_by(oddities.size, at => odd_sample(oddities[at], "odd {at}"))
+    + names.map(name => Sample {
+      lines: [name] + Common.all.map(line => "{line.text}"),
+      ticket: none,
+    })
+
+  expect group(samples) == plain_groups(samples)
+}

@@ -144,6 +144,19 @@ pub fn run(entries: [Entry], failures: [Failure]) -> Triage {
     }
   }
 
+  // Of two or more unmatched failures, at most half are left alone in their groups while they share
+  // a line that no labeled failure has.
+  spec unmatched = result.labels.count(label => label is none)
+  claim every line: Text {
+    unmatched < 2
+      or (any index, label in result.labels {
+        label is not none and masking.masked_lines(failures[index].output).has(line)
+      })
+      or unmatched >= 2 * range_list(0, failures.size).count(index =>
+        result.groups.any(group => group.members == [index])
+          and masking.masked_lines(failures[index].output).has(line))
+  }
+
   labels = matching.label_all(entries, failures)
 
   samples = List.filled_by(failures.size, index => Sample {
