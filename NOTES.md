@@ -1,7 +1,6 @@
 # Notes
 
 ## Open questions about the spec
-- **Must failures that share any line be grouped?** The spec only says that a group has a shared line. Every test prints its runner's banner, so grouping by any line would make one useless group. Here, boilerplate groups nothing (README.md says how it's recognized). That errs both ways. With few known issues, unrelated failures can be grouped by a banner alone. And an error that nearly every failure has can be taken for a banner, unless it reads like `KeyError:`, `Exception:`, `fatal:` or `panic:`.
 - **Is "longer" in characters or bytes?** Here it's characters (Unicode code points).
 - **How does the failure output arrive?** Here it's a file for each failed test.
 - **Can a signature span lines?** Here it can't. Register a two-line stack frame by its more telling line.
@@ -20,6 +19,7 @@
 7. Masking hides only numbers, addresses, temporary paths and color codes.
 8. The report lists each failure exactly once, under its own signature or group.
 9. Any signatures and outputs that can be read get a report.
+10. Of two or more unmatched failures, at most half are left alone in their groups while sharing a masked line that no labeled failure has. Gathering them parts no failures that were in one group, and changes no label.
 
 ## Other rules
 - A line of the known issues ends with LF or CR LF, and not with CR alone.

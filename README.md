@@ -48,6 +48,15 @@ most. A line that has been seen under two different tickets or groups is boilerp
 runner's banner, and forms no group. For an error message such as `KeyError: 'user'`, only groups
 that formed around another such message count. The groups get better as the known issues grow.
 
+An outage's error can look like boilerplate, so there's one exception. If more than half of all the
+unmatched failures are left alone in their groups and have one masked line, and no labeled failure
+has that line, they become one group, whatever the line says. If several lines would do, one is
+chosen as for any other group. The other groups stay as they are.
+
+Output can't always tell an outage from a banner. So a banner alone can group unrelated failures,
+and an outage can still be split over several groups, which one drafted signature then labels
+together.
+
 ## Drafting a signature
 
     $ triage draft known-issues.txt logs --group 1
@@ -87,6 +96,9 @@ src/triage.stet):
   recorded as shared.
 - Unmatched failures with the same masked lines, in any order, are in one group, unless they have
   no such lines at all.
+- Of two or more unmatched failures, at most half are left alone in their groups while sharing a
+  masked line that no labeled failure has. Gathering an outage changes no group of two or more
+  (src/outages.stet).
 - No input is refused. Nothing in a triage can panic, apart from the choice of the lines that groups
   form around, and the search's recursion, which halves the signatures each time.
 

@@ -46,11 +46,15 @@ fn counts_as_cause(anchor: Str, line: Str) -> Bool {
 
 // A good anchor is in many waiting failures, and is missing from many other failures. The latter is
 // squared, so that a footer which most failures have loses to an error which only two of them have.
+fn line_score(line: Str, waiting: Int, holder_count: Int, failure_count: Int) -> i128 {
+  lacking = failure_count - holder_count
+  i128(waiting) * lacking * lacking * error_weight(line)
+}
+
 // Returns none if the line can't make a group.
 fn LineUse.score(self, line: Str, failure_count: Int) -> i128? {
   if @waiting < 2 or @evidence is :boilerplate { return none }
-  lacking = failure_count - @holders.size
-  i128(@waiting) * lacking * lacking * error_weight(line)
+  line_score(line, @waiting, @holders.size, failure_count)
 }
 
 fn index_lines(samples: [Sample]) -> Map<Text, LineUse> {
@@ -106,4 +110,26 @@ pub fn choose(samples: [Sample]) -> Map<Text, Int> {
   }
 
   ranks
+}
+
+// Takes some lines, each with the number of failures that it would group, and returns the one that
+// would make the best anchor.
+pub fn best_of(waiting: Map<Str, Int>, samples: [Sample]) -> Text? {
+  claim if result is some(line) { waiting.has(line) } else { waiting.is_empty() }
+
+  if waiting.is_empty() { return none }
+  var holder_counts = Map<Str, Int>()
+  for sample in samples {
+    for line in sample.lines {
+      if waiting.has(line) { holder_counts.increment(line) }
+    }
+  }
+
+  var candidates = waiting.map((line, count) => Candidate {
+    score: line_score(line, count, holder_counts.get(line) else 0, samples.size),
+    line,
+  })
+
+  candidates.sort_with(is_better)
+  candidates[0].line
 }

@@ -125,6 +125,18 @@ test "a line that has lost some failures still groups the rest, after any that's
     == ["a", "c", "b"]
 }
 
+fn best_line(waiting: [(Str, Int)], outputs: [Str]) -> Text? {
+  best_of(Map.of_pairs(waiting), outputs.map(output => sample(output, none)))
+}
+
+test "the best of some lines goes by those waiting, those lacking it, its wording and its name" {
+  expect best_line([], ["a"]) is none
+  expect best_line([("a", 2), ("b", 3)], ["a b", "a b", "a b", "c"]) == "b"
+  expect best_line([("a", 3), ("b", 2)], ["a b", "a b", "a", "c"]) == "b"
+  expect best_line([("a", 3), ("panic", 2)], ["a panic", "a panic", "a panic", "c"]) == "panic"
+  expect best_line([("b", 2), ("a", 2)], ["a b", "a b"]) == "a"
+}
+
 test error_weight {
   "KeyError: 'user'"   => 16
   "ERROR: test_login"  => 4

@@ -1,6 +1,8 @@
 // Puts each failure that has no ticket into one group.
 import ./anchors { Sample }
 
+part outages
+
 // The positions of a group's failures, in rising order.
 pub type Members = List<Int>
 
@@ -82,37 +84,52 @@ pub spec fn shares_a_line(members: [Int], samples: [Sample]) -> Bool {
   }
 }
 
-// Returns the groups with the largest first.
-pub fn group(samples: [Sample]) -> List<Members> {
-  claim every members in result { is_well_formed(members, samples) }
-  claim every members in result {
-    if members.size > 1 { shares_a_line(members, samples) }
-  }
-
-  claim every index, sample in samples {
-    if sample.ticket is none {
-      any members in result { members.has(index) }
-    }
-  }
-
-  claim every i in 0..result.size {
-    every j in 0..result.size {
-      if i != j {
-        every member in result[i] { not result[j].has(member) }
+// Each unmatched failure is in exactly one group, and the members of a group share a line.
+pub spec fn is_grouping(groups: [Members], samples: [Sample]) -> Bool {
+  (every members in groups { is_well_formed(members, samples) })
+    and (every members in groups {
+      if members.size > 1 { shares_a_line(members, samples) }
+    })
+    and (every index, sample in samples {
+      if sample.ticket is none {
+        any members in groups { members.has(index) }
       }
-    }
-  }
-
-  // Unmatched failures with the same lines are never parted.
-  claim every members in result {
-    every member in members {
-      every index, sample in samples {
-        if sample.ticket is none and are_alike(samples[member].lines, sample.lines) {
-          members.has(index)
+    })
+    and (every i in 0..groups.size {
+      every j in 0..groups.size {
+        if i != j {
+          every member in groups[i] { not groups[j].has(member) }
+        }
+      }
+    })
+    // Unmatched failures with the same lines are never parted.
+    and every members in groups {
+      every member in members {
+        every index, sample in samples {
+          if sample.ticket is none and are_alike(samples[member].lines, sample.lines) {
+            members.has(index)
+          }
         }
       }
     }
-  }
+}
+
+pub spec fn has_no_repeats(samples: [Sample]) -> Bool {
+  every sample in samples { sample.lines.all_distinct(line => line) }
+}
+
+// Returns the groups with the largest first.
+pub fn group(samples: [Sample]) -> List<Members> {
+  proved require has_no_repeats(samples)
+  claim is_grouping(result, samples)
+  claim samples.count(sample => sample.ticket is none) < 2
+    or every line: Text { not is_outage(line, result, samples) }
+
+  gather_outage(group_by_key(samples), samples)
+}
+
+fn group_by_key(samples: [Sample]) -> List<Members> {
+  claim is_grouping(result, samples)
 
   ranks = anchors.choose(samples)
   keys = List.filled_by(samples.size, index => key_of(index, samples[index].lines, ranks))

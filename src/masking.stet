@@ -293,6 +293,7 @@ fn lines(output: [u8]) -> List<[u8]> { output.split_where(byte => line_ends.has(
 // Returns an output's masked lines, each once, in the order in which they first appear.
 pub fn masked_lines(output: [u8]) -> List<Text> {
   spec printed = output.split_where(byte => byte is '\r' | '\n')
+  claim result.all_distinct(text => text)
   claim every text in result {
     any line in printed { mask(line) == text }
   }

@@ -94,7 +94,7 @@ pub fn run(entries: [Entry], failures: [Failure]) -> Triage {
     "deep recursion",
     anchors.choose,
     anchors.index_lines,
-    anchors.LineUse.score,
+    anchors.line_score,
   ]
 
   // Each failure has the longest, earliest signature that occurs in its output, if any does.
@@ -152,9 +152,11 @@ pub fn run(entries: [Entry], failures: [Failure]) -> Triage {
       or (any index, label in result.labels {
         label is not none and masking.masked_lines(failures[index].output).has(line)
       })
-      or unmatched >= 2 * range_list(0, failures.size).count(index =>
-        result.groups.any(group => group.members == [index])
-          and masking.masked_lines(failures[index].output).has(line))
+      or unmatched
+        >= 2 * range_list(0, failures.size).count(
+          index => result.groups.any(group => group.members == [index])
+            and masking.masked_lines(failures[index].output).has(line)
+        )
   }
 
   labels = matching.label_all(entries, failures)
@@ -165,10 +167,45 @@ pub fn run(entries: [Entry], failures: [Failure]) -> Triage {
   })
 
   holder_counts = count_holders(samples)
-  groups = grouping.group(samples).map(members => Group {
-    members,
-    shared: most_telling_first(shared_lines(members, samples), holder_counts),
+  member_lists = grouping.group(samples)
+  groups = member_lists.map(members => {
+    prove grouping.is_well_formed(members, samples)
+    shared = shared_lines(members, samples)
+    prove every line in shared { samples[members[0]].lines.has(line) }
+    Group { members, shared: most_telling_first(shared, holder_counts) }
   })
 
+  prove labels.count(label => label is none) == samples.count(sample => sample.ticket is none) by {
+    unmatched_are_as_many(labels, samples)
+  }
+
+  prove every index in 0..failures.size {
+    groups.any(group => group.members == [index]) == member_lists.has([index])
+  }
+
+  prove every line: Text {
+    grouping.strays(line, member_lists, samples) == range_list(0, failures.size).count(
+      index => groups.any(group => group.members == [index])
+        and masking.masked_lines(failures[index].output).has(line)
+    )
+  }
+
+  prove every line: Text {
+    grouping.is_unlabeled(line, samples) or any index, label in labels {
+      label is not none and masking.masked_lines(failures[index].output).has(line)
+    }
+  }
+
   Triage { labels, groups }
+}
+
+proof fn unmatched_are_as_many(labels: [Label], samples: [Sample]) {
+  decreases labels.size
+  require labels.size == samples.size
+  require every index, label in labels { (label is none) == (samples[index].ticket is none) }
+  claim labels.count(label => label is none) == samples.count(sample => sample.ticket is none)
+
+  if labels.size > 0 {
+    unmatched_are_as_many(labels[..labels.size - 1], samples[..labels.size - 1])
+  }
 }
