@@ -623,6 +623,42 @@ test "a draft is opened again if it gives one signature to two tickets" with sce
   })
 }
 
+table Paste | output: Str              | line: Str          | mended: Str {
+  key_error | "KeyError: 'user'"       | "KeyError: 'user'" | "BUG-4: KeyError: 'user'"
+  any_word  | "KeyError: 'user'"       | "KeyError: 'user'" | "flaky-login: 'user'"
+  ticket    | "NET-12: no route to db" | "NET-12: no route" | "NET-12: NET-12: no route"
+}
+
+test "a line that's pasted from the output isn't added until it has a ticket's name"
+    with scenarios {
+  case = each(Paste.all)
+  with_saves([], () => {
+    write_file("known", "")
+    write_file("logs/d", "{case.output}\n")
+    write_file("saves/0", case.line)
+    expect run_command("draft known logs/d") == refusal(
+      1,
+      "drafted: {case.line}\ntriage: nothing was added: "
+        + "this is just a failure's output, so put a ticket's name in front of it: {case.line}",
+    )
+    expect read_file("known") == ""
+
+    write_file("saves/0", case.line)
+    write_file("saves/1", case.mended)
+    expect run_command("draft known logs/d").stdout.starts_with("Added {case.mended}\n  logs/d\n")
+    expect read_file("known") == "{case.mended}\n"
+  })
+}
+
+test "a known issue is read as it stands, even if it's just a failure's output" with scenarios {
+  with_tool(() => {
+    write_file("known", "KeyError: 'user'\n")
+    write_file("new/a", "KeyError: 'user'\n")
+    expect run_command("label known new").stdout
+      == "KeyError: 'user'\n  new/a\n\n1 failure: 1 known, 0 unmatched\n"
+  })
+}
+
 test "an engineer who mends each mistake that's named gets the rest added" (above: Save)
     with scenarios {
   with_saves([Set.of(above + [Drafted.good]).keys()], () => {
