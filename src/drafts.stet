@@ -57,8 +57,23 @@ pub fn template(number: Int, group: Group, failures: [Failure]) -> Text {
   text
 }
 
+spec fn is_printed(text: [u8], group: Group, failures: [Failure]) -> Bool {
+  any member in group.members {
+    0 <= member < failures.size and failures[member].output.contains(text)
+  }
+}
+
 // Returns the entries in an edited draft, each once, if they're fit to be registered.
 pub fn read(draft: Str, group: Group, failures: [Failure]) -> List<Entry> {
+  // No line is just text from the group's output, either as it was typed or as it will be saved.
+  claim if succeeds {
+    every line in known_issues.entry_lines(draft.bytes) { not is_printed(line, group, failures) }
+  }
+
+  claim if succeeds {
+    every entry in result { not is_printed(entry.line().bytes, group, failures) }
+  }
+
   entries = known_issues.parse(draft) catch line { fail Problem.not_an_entry(line.text) }
   for entry in entries {
     if entry.ticket == placeholder { fail Problem.no_ticket(entry.signature) }

@@ -63,3 +63,41 @@ test "naming the ticket is enough, and no output or file name adds an entry" (
   expect read(draft, group, failures).map(entry => entry.signature)
     == suggestions.suggest(group.shared, [output[..]]).first_items(1)
 }
+
+table Name  | text: Str {
+  key_error | "KeyError"
+  ticket    | "NET-12"
+}
+
+table Gap | text: Str {
+  space   | " "
+  spaces  | "  "
+  tab     | "\t"
+}
+
+data Spelling { name: Name, gap: Gap }
+
+fn Spelling.line(self) -> Text { "{@name.text}:{@gap.text}'user'" }
+
+// The first two failures are the group. Any of the three may print a line within one of its own.
+test "a line is refused exactly if a member printed it, as it's typed or as it would be saved" (
+  typed: Spelling,
+  printed: [Spelling?; 3],
+  is_padded: Bool,
+) {
+  failures = printed.map(spelling => Failure {
+    name: "test",
+    output: "no 'user'\n> {spelling?.line() else ""}!\n".bytes,
+  })
+
+  group = Group { members: [0, 1], shared: [] }
+  line = if is_padded { "\u{feff} {typed.line()} \r" } else { typed.line() }
+  draft = "# A comment\nA-1: no\n\n{line}\n"
+  saved = Spelling { ..typed, gap: :space }
+  if printed[..2].any(spelling => spelling == typed or spelling == saved) {
+    expect read(draft, group, failures) fails problem
+      and problem.message().ends_with("in front of it: {typed.line()}")
+  } else {
+    expect read(draft, group, failures).map(entry => entry.line()) == ["A-1: no", saved.line()]
+  }
+}

@@ -18,7 +18,7 @@ spec fn kept(lines: [List<u8>]) -> [List<u8>] {
   lines.map(line => content(line)).filter(line => not is_skipped(line))
 }
 
-spec fn entry_lines(text: [u8]) -> [List<u8>] { kept(text.parts('\n')) }
+pub spec fn entry_lines(text: [u8]) -> [List<u8>] { kept(text.parts('\n')) }
 
 // The first word is a name and a colon, and there's more after it.
 spec fn is_entry(line: [u8]) -> Bool {
