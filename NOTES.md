@@ -6,7 +6,6 @@
 - **Can a signature span lines?** Here it can't. Register a two-line stack frame by its more telling line.
 - **Should a signature match through color codes, or in UTF-16 output?** Here it doesn't, since the spec says that it occurs in the output. So text that's copied from a terminal can miss, and the failure is reported as unmatched.
 - **Which paths are temporary?** Here it goes by a folder's name. So `src/temp/parser.py` and a URL with `/temp/` are hidden, while GitHub's `_temp` and a `$TMPDIR` of another name aren't. The alternative is an option that names the folders.
-- **Should a ticket's name have a pattern?** Here any word will do, so a pasted `KeyError: 'user'` registers `'user'` under the ticket KeyError.
 - **Should more links be followed?** Here the run stops at a link to a folder inside a folder of outputs, and at a named link that leads from /tmp to somewhere else. Allowing the second means letting the tool read any file.
 
 ## Rules that must always hold
@@ -20,10 +19,11 @@
 8. The report lists each failure exactly once, under its own signature or group.
 9. Any signatures and outputs that can be read get a report.
 10. Of two or more unmatched failures, at most half are left alone in their groups while sharing a masked line that no labeled failure has. Gathering them parts no failures that were in one group, and changes no label.
+11. `draft` never adds a line that is, as a whole, just text from the group's output.
 
 ## Other rules
 - A line of the known issues ends with LF or CR LF, and not with CR alone.
-- A ticket's name is one word. Blanks around a signature aren't part of it, and its case matters.
+- A ticket's name is any one word, and has no pattern. Blanks around a signature aren't part of it, and its case matters.
 - A byte-order mark at the start of any line of the known issues or a draft is ignored.
 - A line that begins with `#` is a comment, unless a digit follows, as in `#1234: out of memory`.
 - The known issues must exist and be UTF-8. One malformed line, or one output that can't be read, stops the run, so that no report is silently incomplete.
@@ -34,5 +34,6 @@
 - A line with no letters outside its masks is never shared, so a failure that printed nothing is a group of its own. Any character outside ASCII counts as a letter here.
 - A report shows at most three of a group's shared lines, each cut at 200 bytes, with control characters and bytes that aren't UTF-8 replaced. Those are replaced in file names too, so two names may look alike.
 - A draft may add several signatures. `TICKET` can't be a ticket's name, and one signature can't be given to two tickets. If the same mistake is saved twice, the draft is given up.
+- A drafted line is saved with one space after its colon. It's refused if the group's output has it either way, as typed or as saved. Lines that are already in the known issues aren't checked for that.
 - An addition replaces the known issues' file with a new one, so a hard link to it keeps the old text.
 - A signature that another ticket already has isn't added. If a draft is given up or can't be added, the lines that were last saved are printed so that they aren't lost.

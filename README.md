@@ -70,10 +70,14 @@ Replace `TICKET` with the ticket's name, say `OPS-3`, and save. The line is appe
 
     5 failures: 4 known, 1 unmatched in 1 group
 
-A signature that occurs in none of the group's failures is refused, and the editor opens again. If
-you give up then, your lines are printed so that you can use them later. If a new signature takes a
-failure from another ticket, that's shown as `(was NET-12)`. The groups are numbered from the
-largest, so their numbers change after an addition. Without `--group` you get the first.
+A signature that occurs in none of the group's failures is refused, and the editor opens again. So
+is a line that occurs whole in one of them, like a pasted `KeyError: 'user'`. Put the ticket's name
+in front, as in `BUG-4: KeyError: 'user'`, or `NET-12: NET-12: no route` if the output itself names
+the ticket. If you give up then, your lines are printed so that you can use them later.
+
+If a new signature takes a failure from another ticket, that's shown as `(was NET-12)`. The groups
+are numbered from the largest, so their numbers change after an addition. Without `--group` you get
+the first.
 
 The exit code is 0 on success, even with unmatched failures, 1 if a draft added nothing, and 2 for a
 wrong argument or a file that can't be read or written.
@@ -134,9 +138,11 @@ sections and of shared lines, the cutting of long lines, and all that `draft` pr
 - Making that text fails only if the old one is malformed, or another ticket has the signature.
 - `draft` registers just the entries of a draft that passed its checks. The program writes no file
   but the known issues and the editor's temporary one.
+- No line of such a draft occurs whole in the output of one of the group's failures, either as it
+  was typed or as it's saved (src/drafts.stet).
 
-Only tested: that a signature which another ticket has is refused, the suggestions, the editor, that
-a draft which isn't added is printed, and that the file survives a crash, a full disk or two drafts
-at once.
+Only tested: that a sound draft is accepted, that a signature which another ticket has is refused,
+the suggestions, the editor, that a draft which isn't added is printed, and that the file survives a
+crash, a full disk or two drafts at once.
 
 Checked on every draft: each new signature occurs in at least one of the group's failures.

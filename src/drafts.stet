@@ -10,12 +10,19 @@ const max_names = 10
 const sample_lines = 40
 
 // Each holds the text that it's about, so that two mistakes of one kind aren't taken for the same.
-pub type Problem = not_an_entry(Text) | no_ticket(Text) | never_occurs(Text) | two_tickets(Text)
+pub type Problem =
+  | not_an_entry(Text)
+  | no_ticket(Text)
+  | pasted(Text)
+  | never_occurs(Text)
+  | two_tickets(Text)
 
 pub fn Problem.message(self) -> Text {
   match self {
     :not_an_entry(line) => "expected TICKET: signature, but found: {line}"
     :no_ticket(signature) => "replace {placeholder} with the ticket's name for: {signature}"
+    :pasted(line) =>
+      "this is just a failure's output, so put a ticket's name in front of it: {line}"
     :never_occurs(signature) => "no failure in the group has this text: {signature}"
     :two_tickets(signature) => "only one ticket can have this signature: {signature}"
   }
@@ -63,6 +70,12 @@ spec fn is_printed(text: [u8], group: Group, failures: [Failure]) -> Bool {
   }
 }
 
+fn occurs(text: Str, group: Group, failures: [Failure]) -> Bool {
+  claim result == is_printed(text.bytes, group, failures)
+
+  group.members.any(member => failures[member].output.contains(text))
+}
+
 // Returns the entries in an edited draft, each once, if they're fit to be registered.
 pub fn read(draft: Str, group: Group, failures: [Failure]) -> List<Entry> {
   // No line is just text from the group's output, either as it was typed or as it will be saved.
@@ -75,15 +88,20 @@ pub fn read(draft: Str, group: Group, failures: [Failure]) -> List<Entry> {
   }
 
   entries = known_issues.parse(draft) catch line { fail Problem.not_an_entry(line.text) }
-  for entry in entries {
+  typed = known_issues.uncommented_lines(draft)
+  for index, entry in entries {
     if entry.ticket == placeholder { fail Problem.no_ticket(entry.signature) }
+
+    // An entry is saved with one space after its colon, whatever blanks were typed there.
+    if occurs(typed[index], group, failures) or occurs(entry.line(), group, failures) {
+      fail Problem.pasted(typed[index])
+    }
+
     if entries.any(other => other.signature == entry.signature and other.ticket != entry.ticket) {
       fail Problem.two_tickets(entry.signature)
     }
 
-    if not group.members.any(member => failures[member].output.contains(entry.signature)) {
-      fail Problem.never_occurs(entry.signature)
-    }
+    if not occurs(entry.signature, group, failures) { fail Problem.never_occurs(entry.signature) }
   }
 
   Set.of(entries).keys()

@@ -53,15 +53,31 @@ test "a draft that wouldn't label any of the group is refused" {
   expect read_lines("A-1: is full\nA-1: unrelated") fails Problem.never_occurs("unrelated")
 }
 
-test "naming the ticket is enough, and no output or file name adds an entry" (
+test "a pasted line is quoted at the top of the draft that's opened again" {
+  failures = [Failure { name: "a", output: "KeyError: 'user'\n".bytes }]
+  draft = "A-1: Key\nKeyError: 'user'\n"
+  expect read(draft, first_group(failures), failures) fails problem
+    and with_problem(draft, problem) == """
+      # NOT ADDED: this is just a failure's output, so put a ticket's name in front of it: KeyError: 'user'
+      {draft}
+      """
+}
+
+test "naming the ticket is enough unless it was printed too, and no output or name adds an entry" (
   name: Text,
-  output: List<u8>,
+  printed: List<u8>,
+  has_ticket: Bool,
 ) {
+  output = concat([if has_ticket { "A-1: " } else { "" }, printed])
   failures = [Failure { name, output }]
   group = first_group(failures)
   draft = template(1, group, failures).replace("\nTICKET: ", "\nA-1: ")
-  expect read(draft, group, failures).map(entry => entry.signature)
-    == suggestions.suggest(group.shared, [output[..]]).first_items(1)
+  best = suggestions.suggest(group.shared, [output[..]]).first_items(1).list()
+  if best is [signature] and output.contains("A-1: {signature}") {
+    expect read(draft, group, failures) fails Problem.pasted(line) and line == "A-1: {signature}"
+  } else {
+    expect read(draft, group, failures).map(entry => entry.signature) == best
+  }
 }
 
 table Name  | text: Str {

@@ -63,9 +63,17 @@ fn trimmed(line: Str) -> Str {
 
 // Returns the lines that were meant as entries, whether or not they're well formed.
 pub fn uncommented_lines(text: Str) -> List<Text> {
-  text.split('\n')
-    .map(line => "{trimmed(line)}")
-    .filter(line => not line.is_empty() and not is_comment(line))
+  claim result.map(line => line.bytes) == entry_lines(text.bytes)
+
+  var lines = List<Text>()
+  for index, untrimmed in text.split('\n').list() {
+    invariant lines.map(line => line.bytes) == kept(text.bytes.parts('\n')[..index])
+
+    line = trimmed(untrimmed)
+    if not line.is_empty() and not is_comment(line) { lines.push(line) }
+  }
+
+  lines
 }
 
 // Returns the entries in the order in which they were registered.
