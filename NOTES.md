@@ -1,12 +1,7 @@
 # Notes
 
 ## Open questions about the spec
-- **Is "longer" in characters or bytes?** Here it's characters (Unicode code points).
-- **How does the failure output arrive?** Here it's a file for each failed test.
-- **Can a signature span lines?** Here it can't. Register a two-line stack frame by its more telling line.
-- **Should a signature match through color codes, or in UTF-16 output?** Here it doesn't, since the spec says that it occurs in the output. So text that's copied from a terminal can miss, and the failure is reported as unmatched.
-- **Which paths are temporary?** Here it goes by a folder's name. So `src/temp/parser.py` and a URL with `/temp/` are hidden, while GitHub's `_temp` and a `$TMPDIR` of another name aren't. The alternative is an option that names the folders.
-- **Should more links be followed?** Here the run stops at a link to a folder inside a folder of outputs, and at a named link that leads from /tmp to somewhere else. Allowing the second means letting the tool read any file.
+None.
 
 ## Rules that must always hold
 1. The signature that a failure is labeled with occurs in its output, and a failure in which any signature occurs gets a label.
@@ -22,15 +17,18 @@
 11. `draft` never adds a line that is, as a whole, just text from the group's output.
 
 ## Other rules
+- A signature's length is counted in characters (Unicode code points), and not in bytes.
+- A signature is one line. Register a two-line stack frame by its more telling line.
 - A line of the known issues ends with LF or CR LF, and not with CR alone.
 - A ticket's name is any one word, and has no pattern. Blanks around a signature aren't part of it, and its case matters.
 - A byte-order mark at the start of any line of the known issues or a draft is ignored.
 - A line that begins with `#` is a comment, unless a digit follows, as in `#1234: out of memory`.
 - The known issues must exist and be UTF-8. One malformed line, or one output that can't be read, stops the run, so that no report is silently incomplete.
-- Folders are read with their subfolders. Hidden files and folders in them, and the known issues' own file, are skipped. A link that leads out of its folder is refused. A file that's reached by two paths counts once, but a link to a file is a failure of its own.
-- Output may be any bytes, and lines that differ in bytes that aren't UTF-8 are different. Color codes are ignored in grouping, but not in the search for signatures.
+- Folders are read with their subfolders. Hidden files and folders in them, and the known issues' own file, are skipped. A file that's reached by two paths counts once, but a link to a file is a failure of its own.
+- The run stops at a link in a folder of outputs if it leads to a folder or out of its own, and at a named link that leads from /tmp to somewhere else.
+- Output may be any bytes, and lines that differ in bytes that aren't UTF-8 are different. Color codes are ignored in grouping.
 - An address is a `0x` number, an IP or MAC address, a UUID or a hash of seven or more hexadecimal digits. Seven letters with no digit, as in "defaced", are a word. Numbers and addresses that are joined by one of `.,:+-/` get a single mask. A name that's also a valid IPv6 address, such as `e2e::add`, is masked.
-- A temporary path is one that goes through a folder named tmp or temp, /var/folders or /dev/shm. It ends at a blank, a control character, a quote, a bracket or one of `,;:=|`. The `\n`, `\r` and `\t` of quoted text end it too, unless a single backslash comes before the temporary folder, as on Windows. The `\\n` of text that's quoted twice doesn't. Letters such as é or ж are only part of it between the temporary folder and the last slash, and Chinese, Japanese and punctuation outside ASCII never are, so that words which touch a path aren't hidden.
+- A temporary path is one that goes through a folder named tmp or temp, /var/folders or /dev/shm. So `src/temp/parser.py` and a URL with `/temp/` are hidden, while GitHub's `_temp` and a `$TMPDIR` of another name aren't. It ends at a blank, a control character, a quote, a bracket or one of `,;:=|`. The `\n`, `\r` and `\t` of quoted text end it too, unless a single backslash comes before the temporary folder, as on Windows. The `\\n` of text that's quoted twice doesn't. Letters such as é or ж are only part of it between the temporary folder and the last slash, and Chinese, Japanese and punctuation outside ASCII never are, so that words which touch a path aren't hidden.
 - A line with no letters outside its masks is never shared, so a failure that printed nothing is a group of its own. Any character outside ASCII counts as a letter here.
 - A report shows at most three of a group's shared lines, each cut at 200 bytes, with control characters and bytes that aren't UTF-8 replaced. Those are replaced in file names too, so two names may look alike.
 - A draft may add several signatures. `TICKET` can't be a ticket's name, and one signature can't be given to two tickets. If the same mistake is saved twice, the draft is given up.

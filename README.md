@@ -42,6 +42,10 @@ Give `label` that file, and then files or folders with one file of output for ea
 A signature is searched for exactly as it's written. The longest one that occurs wins, and of
 equally long ones, the one that's earliest in the file.
 
+**A signature doesn't match through color codes, or in UTF-16 output.** So text that you copy from a
+terminal can miss, and the failure is then reported as unmatched. Have the tests print UTF-8 without
+color, or choose text that has no color code inside it.
+
 For grouping, numbers and addresses become `<n>` and temporary paths `<tmp>`. A group forms around a
 line that many unmatched failures have and the other failures lack, and error messages count for
 most. A line that has been seen under two different tickets or groups is boilerplate, like a test
@@ -73,7 +77,8 @@ Replace `TICKET` with the ticket's name, say `OPS-3`, and save. The line is appe
 A signature that occurs in none of the group's failures is refused, and the editor opens again. So
 is a line that occurs whole in one of them, like a pasted `KeyError: 'user'`. Put the ticket's name
 in front, as in `BUG-4: KeyError: 'user'`, or `NET-12: NET-12: no route` if the output itself names
-the ticket. If you give up then, your lines are printed so that you can use them later.
+the ticket. If you give up then, your lines are printed so that you can use them later. A pasted
+line isn't recognized if the output has a color code inside it.
 
 If a new signature takes a failure from another ticket, that's shown as `(was NET-12)`. The groups
 are numbered from the largest, so their numbers change after an addition. Without `--group` you get
