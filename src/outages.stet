@@ -2,11 +2,11 @@
 // their groups. This gathers them.
 part of grouping
 
+// A line's strays are the failures that have it and are alone in their groups.
 spec fn is_stray(at: Int, line: Text, groups: [Members], samples: [Sample]) -> Bool {
   0 <= at < samples.size and groups.has([at]) and samples[at].lines.has(line)
 }
 
-// How many of the failures that are alone in their groups have the line.
 pub spec fn strays(line: Text, groups: [Members], samples: [Sample]) -> Int {
   range_list(0, samples.size).count(at => is_stray(at, line, groups, samples))
 }
@@ -15,6 +15,7 @@ pub spec fn is_unlabeled(line: Text, samples: [Sample]) -> Bool {
   every sample in samples { sample.ticket is none or not sample.lines.has(line) }
 }
 
+// No labeled failure has the line, and its strays are over half of the unmatched failures.
 pub spec fn is_outage(line: Text, groups: [Members], samples: [Sample]) -> Bool {
   is_unlabeled(line, samples)
     and 2 * strays(line, groups, samples) > samples.count(sample => sample.ticket is none)
@@ -54,12 +55,7 @@ fn drop_labeled_lines(edit counts: Map<Str, Int>, samples: [Sample]) {
     counts.get(line) == if is_unlabeled(line, samples) { (old counts).get(line) } else { none }
   }
 
-  for index, sample in samples {
-    invariant every line: Text {
-      counts.get(line)
-        == if is_unlabeled(line, samples[..index]) { (old counts).get(line) } else { none }
-    }
-
+  for sample in samples {
     if sample.ticket is none { continue }
     spec before = counts
     for done, printed in sample.lines {
@@ -82,18 +78,10 @@ fn outage_line(groups: [Members], is_alone: [Bool], samples: [Sample]) -> Text? 
 
   half = samples.count(sample => sample.ticket is none) / 2
   var counts = count_strays(is_alone, samples)
-  prove every line: Text { (counts.get(line) else 0) == strays(line, groups, samples) } by {
-    count_same(
-      range_list(0, samples.size),
-      at => is_alone[at] and samples[at].lines.has(line),
-      at => is_stray(at, line, groups, samples),
-    )
-  }
+  prove every line: Text { (counts.get(line) else 0) == strays(line, groups, samples) }
 
   counts.retain((_, count) => count > half)
-  prove every line: Text { counts.has(line) == (strays(line, groups, samples) > half) }
   drop_labeled_lines(edit counts, samples)
-  prove every line: Text { counts.has(line) == is_outage(line, groups, samples) }
   anchors.best_of(counts, samples)
 }
 
@@ -125,6 +113,7 @@ spec fn is_gathered(
     }
 }
 
+// Makes one group of an outage's strays. Those that are left are too few to be another's.
 fn gather_outage(groups: [Members], samples: [Sample]) -> List<Members> {
   proved require is_grouping(groups, samples) and has_no_repeats(samples)
   claim never panics except [anchors.line_score]
@@ -168,22 +157,16 @@ proof fn gathering_keeps_a_grouping(
   require is_gathered(outage, others, line, groups, samples)
   claim is_grouping([outage] + others, samples)
 
-  prove outage.size > 0
   prove every member in outage { is_stray(member, line, groups, samples) } by {
     prove outage.has(member)
   }
 
-  prove every member in outage { samples[member].ticket is none }
   prove is_well_formed(outage, samples)
-  prove shares_a_line(outage, samples) by {
-    prove every member in outage { samples[member].lines.has(line) }
-  }
+  prove shares_a_line(outage, samples)
 
   prove every members in others { groups.has(members) } by { prove others.has(members) }
   prove every members in others {
     every member in members { not outage.has(member) }
-  } by {
-    prove others.has(members)
   }
 }
 
