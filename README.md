@@ -143,7 +143,7 @@ sections and of shared lines, the cutting of long lines, and all that `draft` pr
 - Making that text fails only if the old one is malformed, or another ticket has the signature.
 - `draft` registers just the entries of a draft that passed its checks. The program writes no file
   but the known issues and the editor's temporary one.
-- No line of such a draft occurs whole in the output of one of the group's failures, either as it
+- No entry of such a draft occurs whole in the output of one of the group's failures, either as it
   was typed or as it's saved (src/drafts.stet).
 
 Only tested: that a sound draft is accepted, that a signature which another ticket has is refused,
