@@ -15,6 +15,9 @@ None.
 9. Any signatures and outputs that can be read get a report.
 10. Of two or more unmatched failures, at most half are left alone in their groups while sharing a masked line that no labeled failure has. Gathering them parts no failures that were in one group, and changes no label.
 11. `draft` never adds a line that is, as a whole, just text from the group's output.
+12. With `--junit`, either the run stops, or every failure in the reports is listed exactly once, and nothing else is.
+13. A failure in a JUnit report is labeled only by its own output, never by another test's text or by the markup.
+14. A night gets the same labels and groups from JUnit reports as from files with the same outputs in the same order.
 
 ## Other rules
 - A signature's length is counted in characters (Unicode code points), and not in bytes.
@@ -35,3 +38,16 @@ None.
 - A drafted line is saved with one space after its colon. It's refused if the group's output has it either way, as typed or as saved. Lines that are already in the known issues aren't checked for that.
 - An addition replaces the known issues' file with a new one, so a hard link to it keeps the old text.
 - A signature that another ticket already has isn't added. If a draft is given up or can't be added, the lines that were last saved are printed so that they aren't lost.
+
+### JUnit reports
+- A report must be well-formed XML, except that its text and attributes may hold control characters. A fault in a test that passed stops the run too. So does an entity such as `&name;`, even if the DOCTYPE declares it.
+- A report's bytes must be UTF-8, and the encoding that it declares is ignored.
+- A file in a folder is skipped once its root's name has been read, whatever follows and even if it isn't UTF-8. One that breaks or ends before that stops the run.
+- Names are compared as they're written, so `r.XML` isn't looked for, and `ns:testsuite` is another root.
+- Tabs and line ends are kept as they're written, even in a `message`, where XML would make them spaces.
+- An element's text is what's directly in it. An element inside a `failure`, `error`, `system-out` or `system-err` adds nothing to it.
+- A part of the output that's empty adds no line.
+- ` #2` counts failures, and not tests that passed. Names are compared before their control characters are replaced.
+- A report that's reached by two paths counts once, but counts for each named folder that has it. A link to a report is a report of its own.
+- A link that leads to a folder or out of its own stops the run even if its name doesn't end in `.xml`, since there may be reports behind it.
+- The known issues' own file is skipped in a folder. If it's named as an output, it stops the run like any file that isn't a report.
