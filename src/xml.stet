@@ -1,0 +1,177 @@
+// Reads XML as test runners write it. Text and attributes may hold control characters, which XML
+// forbids, and keep their tabs and line ends. Anything else that's malformed is refused.
+import scan { Scanner }
+
+pub data Element {
+  name: Str,
+  attributes: List<(Str, Text)>,
+  text: Text = "",            // Just what's directly in it, decoded.
+  children: List<Size> = [],  // Their positions among the document's elements.
+}
+
+// A missing attribute is the same as an empty one.
+pub fn Element.attribute(self, name: Str) -> Str {
+  at = @attributes.find_where(((key, _)) => key == name) else return ""
+  @attributes[at].1
+}
+
+const blanks = ascii_set(" \t\r\n")
+const text_ends = ascii_set("<&")
+const value_ends = ascii_set("<&\"'")
+const entity_bytes = ascii_set_where(c => c is 'a'..='z' | 'A'..='Z' | '0'..='9' | '#')
+
+fn expected(input: Scanner, what: Str) -> scan.ParseError {
+  input.error(if input.is_at_end() { "it's cut short" } else { "expected {what}" })
+}
+
+fn skip(edit input: Scanner, markup: Str) {
+  if not input.eat(markup) { fail expected(input, markup) }
+}
+
+// Returns what comes before `end`, and passes over both.
+fn read_through(edit input: Scanner, end: Str) -> Str {
+  before = input.eat_until_text(end)
+  skip(edit input, end)
+  before
+}
+
+// These ranges are from XML 1.0, section 2.3.
+fn starts_name(c: Char) -> Bool {
+  c is 'a'..='z' | 'A'..='Z' | '_' | ':'
+    or Int(c) is 0xc0..=0xd6 | 0xd8..=0xf6 | 0xf8..=0x2ff | 0x370..=0x37d | 0x37f..=0x1fff
+    or Int(c) is 0x200c..=0x200d | 0x2070..=0x218f | 0x2c00..=0x2fef | 0x3001..=0xd7ff
+    or Int(c) is 0xf900..=0xfdcf | 0xfdf0..=0xfffd | 0x10000..=0xeffff
+}
+
+fn continues_name(c: Char) -> Bool {
+  starts_name(c) or c is '0'..='9' | '-' | '.' or Int(c) is 0xb7 | 0x300..=0x36f | 0x203f..=0x2040
+}
+
+fn read_name(edit input: Scanner) -> Str {
+  if not (input.peek() is some(first) and starts_name(first)) { fail expected(input, "a name") }
+  input.eat_chars_while(continues_name)
+}
+
+// Returns what `&entity;` stands for.
+fn character_of(entity: Str) -> Char? {
+  if entity.strip_prefix("#") is some(number) {
+    code = try if number.starts_with("x") {
+      number.trim_prefix("x").parse_digits(16)
+    } else {
+      number.parse_digits(10)
+    }
+
+    return if code is 0xfffe | 0xffff { none } else { Char.of(try u32.of(code)) }
+  }
+
+  match entity {
+    "lt" => '<'
+    "gt" => '>'
+    "amp" => '&'
+    "quot" => '"'
+    "apos" => '\''
+    else => none
+  }
+}
+
+// This and the functions below begin after the markup that opens what they read, here an &.
+fn read_escape(edit input: Scanner) -> Char {
+  entity = input.eat_while(entity_bytes)
+  skip(edit input, ";")
+  character_of(entity) else fail input.error("unknown escape &{entity};")
+}
+
+fn read_value(edit input: Scanner, quote: Str) -> Text {
+  var value = ""
+  loop {
+    value.add(input.eat_until_one_of(value_ends))
+    if input.eat(quote) { return value }
+    if input.eat("&") {
+      value.push_char(read_escape(edit input))
+    } else if input.eat("\"") {
+      value.add("\"")
+    } else if input.eat("'") {
+      value.add("'")
+    } else {
+      fail expected(input, quote)
+    }
+  }
+}
+
+fn read_attributes(edit input: Scanner) -> List<(Str, Text)> {
+  var attributes = List<(Str, Text)>()
+  while not input.eat_while(blanks).is_empty() and input.peek() is some(c) and starts_name(c) {
+    name = read_name(edit input)
+    input.skip_while(blanks)
+    skip(edit input, "=")
+    input.skip_while(blanks)
+    quote = if input.rest.starts_with("'") { "'" } else { "\"" }
+    skip(edit input, quote)
+    attributes.push((name, read_value(edit input, quote)))
+  }
+
+  if attributes.size > 1 and Set.of(attributes.map(((name, _)) => name)).size < attributes.size {
+    fail input.error("an attribute is given twice")
+  }
+
+  attributes
+}
+
+// Adds the element, and returns whether it's open, unlike <a/>.
+fn read_start_tag(edit input: Scanner, edit elements: List<Element>) -> Bool {
+  name = read_name(edit input)
+  elements.push(Element { name, attributes: read_attributes(edit input) })
+  is_open = not input.eat("/")
+  skip(edit input, ">")
+  is_open
+}
+
+fn skip_end_tag(edit input: Scanner, name: Str) {
+  if input.eat_chars_while(continues_name) != name { fail expected(input, "</{name}>") }
+  input.skip_while(blanks)
+  skip(edit input, ">")
+}
+
+// Reads the root and all that's in it. Elements may nest to any depth, so this doesn't recurse.
+fn read_root(edit input: Scanner) -> List<Element> {
+  var elements = List<Element>(), open = List<Size>()
+  if read_start_tag(edit input, edit elements) { open.push(0) }
+  while open.last() is some(current) {
+    text = input.eat_until_one_of(text_ends)
+    if text.contains("]]>") { fail input.error("]]> is outside CDATA") }
+    elements[current].text.add(text)
+
+    if input.eat("&") {
+      elements[current].text.push_char(read_escape(edit input))
+    } else if input.eat("<![CDATA[") {
+      elements[current].text.add(read_through(edit input, "]]>"))
+    } else if input.eat("</") {
+      skip_end_tag(edit input, elements[current].name)
+      _ = open.pop()
+    } else {
+      skip(edit input, "<")
+      child = elements.size
+      if read_start_tag(edit input, edit elements) { open.push(child) }
+      elements[current].children.push(child)
+    }
+  }
+
+  elements
+}
+
+// Returns the elements in the order in which they begin.
+pub fn parse(document: Str) -> List<Element> {
+  var input = scan.new(document)
+  for noncharacter in ["\u{fffe}", "\u{ffff}"] {
+    if document.find_bytes(noncharacter) is some(at) {
+      fail input.error_at(at, "XML has no such character")
+    }
+  }
+
+  input.skip_while(blanks)
+  skip(edit input, "<")
+  elements = read_root(edit input)
+  input.skip_while(blanks)
+  if not input.is_at_end() { fail input.error("expected nothing after the root") }
+  elements
+}
