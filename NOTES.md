@@ -41,7 +41,7 @@ None.
 
 ### JUnit reports
 - A report must be well-formed XML, except that its text and attributes may hold control characters. A fault in a test that passed stops the run too. So does an entity such as `&name;`, even if the DOCTYPE declares it.
-- A report's bytes must be UTF-8, and the encoding that it declares is ignored.
+- A report's bytes must be UTF-8, whatever encoding it declares. What its XML declaration and DOCTYPE say isn't checked.
 - A file in a folder is skipped once its root's name has been read, whatever follows and even if it isn't UTF-8. One that breaks or ends before that stops the run.
 - Names are compared as they're written, so `r.XML` isn't looked for, and `ns:testsuite` is another root.
 - Tabs and line ends are kept as they're written, even in a `message`, where XML would make them spaces.

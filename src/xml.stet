@@ -1,5 +1,6 @@
 // Reads XML as test runners write it. Text and attributes may hold control characters, which XML
-// forbids, and keep their tabs and line ends. Anything else that's malformed is refused.
+// forbids, and keep their tabs and line ends. Anything else that's malformed is refused, though
+// what the XML declaration and the DOCTYPE say isn't looked at.
 import scan { Scanner }
 
 pub data Element {
@@ -18,6 +19,7 @@ pub fn Element.attribute(self, name: Str) -> Str {
 const blanks = ascii_set(" \t\r\n")
 const text_ends = ascii_set("<&")
 const value_ends = ascii_set("<&\"'")
+const doctype_marks = ascii_set("<>[]\"'")
 const entity_bytes = ascii_set_where(c => c is 'a'..='z' | 'A'..='Z' | '0'..='9' | '#')
 
 fn expected(input: Scanner, what: Str) -> scan.ParseError {
@@ -74,7 +76,7 @@ fn character_of(entity: Str) -> Char? {
   }
 }
 
-// This and the functions below begin after the markup that opens what they read, here an &.
+// Begins after the &.
 fn read_escape(edit input: Scanner) -> Char {
   entity = input.eat_while(entity_bytes)
   skip(edit input, ";")
@@ -117,7 +119,7 @@ fn read_attributes(edit input: Scanner) -> List<(Str, Text)> {
   attributes
 }
 
-// Adds the element, and returns whether it's open, unlike <a/>.
+// Begins after the <. Adds the element, and returns whether it's open, unlike <a/>.
 fn read_start_tag(edit input: Scanner, edit elements: List<Element>) -> Bool {
   name = read_name(edit input)
   elements.push(Element { name, attributes: read_attributes(edit input) })
@@ -130,6 +132,67 @@ fn skip_end_tag(edit input: Scanner, name: Str) {
   if input.eat_chars_while(continues_name) != name { fail expected(input, "</{name}>") }
   input.skip_while(blanks)
   skip(edit input, ">")
+}
+
+// Passes over a comment or a processing instruction, and returns whether one came next.
+fn skip_remark(edit input: Scanner) -> Bool {
+  if input.eat("<!--") {
+    _ = read_through(edit input, "--")
+    skip(edit input, ">")
+    return true
+  }
+
+  if not input.eat("<?") { return false }
+  if read_name(edit input).equals_no_case_ascii("xml") {
+    fail input.error("<?xml can only begin the file")
+  }
+
+  if input.eat_while(blanks).is_empty() {
+    skip(edit input, "?>")
+  } else {
+    _ = read_through(edit input, "?>")
+  }
+
+  true
+}
+
+fn skip_remarks_and_blanks(edit input: Scanner) {
+  input.skip_while(blanks)
+  while skip_remark(edit input) { input.skip_while(blanks) }
+}
+
+// Only finds the end. That's the first > outside quotes, remarks and the declarations in [ and ].
+fn skip_doctype(edit input: Scanner) {
+  var is_in_brackets = false
+  loop {
+    _ = input.eat_until_one_of(doctype_marks)
+    if is_in_brackets and skip_remark(edit input) { continue }
+    mark = input.next() else fail expected(input, ">")
+    match mark {
+      '"' | '\'' => _ = read_through(edit input, "{mark}")
+      '[' | ']' => is_in_brackets = mark == '['
+      '>' if not is_in_brackets => return
+      '<' if not is_in_brackets => fail input.error("expected the DOCTYPE's end")
+      else => {}
+    }
+  }
+}
+
+// Passes over all that comes before the root's name.
+fn skip_prolog(edit input: Scanner) {
+  _ = input.eat("\u{feff}")
+  if input.rest.get("<?xml".size) is some(byte) and blanks.has(byte) and input.eat("<?xml") {
+    _ = read_attributes(edit input)
+    skip(edit input, "?>")
+  }
+
+  skip_remarks_and_blanks(edit input)
+  if input.eat("<!DOCTYPE") {
+    skip_doctype(edit input)
+    skip_remarks_and_blanks(edit input)
+  }
+
+  skip(edit input, "<")
 }
 
 // Reads the root and all that's in it. Elements may nest to any depth, so this doesn't recurse.
@@ -148,7 +211,7 @@ fn read_root(edit input: Scanner) -> List<Element> {
     } else if input.eat("</") {
       skip_end_tag(edit input, elements[current].name)
       _ = open.pop()
-    } else {
+    } else if not skip_remark(edit input) {
       skip(edit input, "<")
       child = elements.size
       if read_start_tag(edit input, edit elements) { open.push(child) }
@@ -168,10 +231,9 @@ pub fn parse(document: Str) -> List<Element> {
     }
   }
 
-  input.skip_while(blanks)
-  skip(edit input, "<")
+  skip_prolog(edit input)
   elements = read_root(edit input)
-  input.skip_while(blanks)
+  skip_remarks_and_blanks(edit input)
   if not input.is_at_end() { fail input.error("expected nothing after the root") }
   elements
 }

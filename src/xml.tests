@@ -22,38 +22,65 @@ test outline {
   "<a b='1\t2\r\n3'>1\r2\r\n</a>"          => "a(b=1\t2\r\n3)1\r2\r\n[]"
 }
 
+table Prolog   | text: Str {
+  mark         | "\u{feff}"
+  declaration  | "\u{feff}<?xml version='1.0' encoding=\"UTF-16\" ?>\n"
+  remarks      | "<?xml-stylesheet href='<b/>'?><!-- <b/> -->\n<?c?><!---->"
+  external     | `<!DOCTYPE b SYSTEM "b>[.dtd"><!-- c -->`
+  declarations | `<!DOCTYPE a [<!ATTLIST a b CDATA "c"><!ENTITY lt ']><b/>'><!-- it's ]> --><?p "?> ]>`
+}
+
+test "what comes before the root is passed over, and isn't used" {
+  expect outline("{each(Prolog.all).text}<a>&lt;</a>") == "a()<[]"
+}
+
+test "comments and processing instructions aren't text" {
+  expect outline("<a>1<!-- <b/> & - -->2<?c <b/>?>3</a><!-- 4 --> <?d?>") == "a()123[]"
+}
+
 fn complaint(document: Str) -> Text {
   _ = parse(document) catch e { return e.message }
   "accepted"
 }
 
 test complaint {
-  ""                       => "it's cut short"
-  "log"                    => "expected <"
-  "<1/>"                   => "expected a name"
-  "<a>1 < 2</a>"           => "expected a name"
-  "<a><b></a></b>"         => "expected </b>"
-  "<a></ab>"               => "expected </a>"
-  "<a/><a/>"               => "expected nothing after the root"
-  "<a/>\u{0}"              => "expected nothing after the root"
-  "<a b/>"                 => "expected ="
-  "<a b=1/>"               => `expected "`
-  "<a b='<'/>"             => "expected '"
-  "<a b='1'c='2'/>"        => "expected >"
-  "<a b='1' c='2' b='1'/>" => "an attribute is given twice"
-  "<a>]]></a>"             => "]]> is outside CDATA"
-  "<a>this & that</a>"     => "expected ;"
-  "<a b='&nbsp;'/>"        => "unknown escape &nbsp;"
-  "<a>&#;</a>"             => "unknown escape &#;"
-  "<a>&#X41;</a>"          => "unknown escape &#X41;"
-  "<a>&#xd800;</a>"        => "unknown escape &#xd800;"
-  "<a>&#xffff;</a>"        => "unknown escape &#xffff;"
-  "<a>&#x110000;</a>"      => "unknown escape &#x110000;"
-  "<a>&#x100000041;</a>"   => "unknown escape &#x100000041;"
-  "<a>\u{fffe}</a>"        => "XML has no such character"
+  ""                                         => "it's cut short"
+  "log"                                      => "expected <"
+  "<1/>"                                     => "expected a name"
+  "<a>1 < 2</a>"                             => "expected a name"
+  "<a><b></a></b>"                           => "expected </b>"
+  "<a></ab>"                                 => "expected </a>"
+  "<a/><a/>"                                 => "expected nothing after the root"
+  "<a/>\u{0}"                                => "expected nothing after the root"
+  "<a b/>"                                   => "expected ="
+  "<a b=1/>"                                 => `expected "`
+  "<a b='<'/>"                               => "expected '"
+  "<a b='1'c='2'/>"                          => "expected >"
+  "<a b='1' c='2' b='1'/>"                   => "an attribute is given twice"
+  "<a>]]></a>"                               => "]]> is outside CDATA"
+  "<a>this & that</a>"                       => "expected ;"
+  "<a b='&nbsp;'/>"                          => "unknown escape &nbsp;"
+  "<a>&#;</a>"                               => "unknown escape &#;"
+  "<a>&#X41;</a>"                            => "unknown escape &#X41;"
+  "<a>&#xd800;</a>"                          => "unknown escape &#xd800;"
+  "<a>&#xffff;</a>"                          => "unknown escape &#xffff;"
+  "<a>&#x110000;</a>"                        => "unknown escape &#x110000;"
+  "<a>&#x100000041;</a>"                     => "unknown escape &#x100000041;"
+  "<a>\u{fffe}</a>"                          => "XML has no such character"
+  "<a><!-- -- --></a>"                       => "expected >"
+  "<a/><!-- b"                               => "it's cut short"
+  "<a><?b=?></a>"                            => "expected ?>"
+  "<?xml version='1.0'><a/>"                 => "expected ?>"
+  "\n<?xml version='1.0'?><a/>"              => "<?xml can only begin the file"
+  "<!DOCTYPE a <a><b/>"                      => "expected the DOCTYPE's end"
+  "<a><!DOCTYPE a></a>"                      => "expected a name"
+  "<!DOCTYPE a [<!ENTITY b 'c'>]><a>&b;</a>" => "unknown escape &b;"
 }
 
-const sample = `<a b="&lt;" c='d'>x &#65;<e/><![CDATA[</a>]]><f></f ></a>`
+const sample = """
+  <?xml version="1.0"?><!DOCTYPE a [<!ENTITY b "c">]>
+  <a b="&lt;" c='d'>x &#65;<e/><![CDATA[</a>]]><!-- </a> --><?p </a>?><f></f ></a>
+  """
 
 test "a document that's cut anywhere is refused" {
   expect parse(sample) succeeds
