@@ -2,6 +2,11 @@
 import ./matching { Failure }
 import ./xml { Element }
 
+// A file that breaks before its root may have been a report, so this is false for it.
+pub fn has_another_root(contents: [u8]) -> Bool {
+  xml.root_name(contents) is some(root) and root != "testsuites" and root != "testsuite"
+}
+
 fn is_problem(element: Element) -> Bool { element.name is "failure" | "error" }
 
 fn has_failed(element: Element, elements: [Element]) -> Bool {

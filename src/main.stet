@@ -13,17 +13,24 @@ import ./triage
 // KNOWN has a line "TICKET: signature" for each signature. Each of OUTPUTS is a file that holds one
 // failed test's output, or a folder of such files.
 type Command =
-  | label(known: cli.File, outputs: Outputs)  // label the known failures and group the others
+  // label the known failures and group the others
+  | label(known: cli.File, outputs: Outputs, Label)
   | draft(known: cli.File, outputs: Outputs, Draft)  // edit a signature for a group, and append it
+
+data Label {
+  junit: Bool,  // OUTPUTS are JUnit XML reports, or folders of them
+}
 
 data Draft {
   group: GroupNumber = 1,  // the group's number in what label prints
+  junit: Bool,             // OUTPUTS are JUnit XML reports, or folders of them
 }
 
 type Outputs = List<cli.File> where it.size > 0
 type GroupNumber = Int where it >= 1
 
 Command is cli.Cli
+Label is cli.Cli
 Draft is cli.Cli { group as "-g --group N" }
 
 // No command writes a file, except to register signatures or to hand a draft to the editor.
@@ -33,15 +40,16 @@ type NoSuchGroup { number: Int, count: Int }
 
 fn print(text: Str) { io.with_stdout(add => add(text)) }
 
-fn label(known: Path, outputs: [cli.File]) {
+fn label(known: Path, outputs: [cli.File], is_junit: Bool) {
   claim never uses files except [files.read]
 
   // It prints the report on what it read, and nothing else.
   claim if succeeds {
     any storage.read_known(path) returned known_entries {
-      any storage.read_failures(given, _) returned read {
+      any storage.read_failures(given, _, as_junit) returned read {
         path == known
           and identical(given, outputs)
+          and as_junit == is_junit
           and io.printed()
             == report.render(known_entries, read, triage.run(known_entries, read)).bytes
       }
@@ -49,11 +57,11 @@ fn label(known: Path, outputs: [cli.File]) {
   }
 
   entries = storage.read_known(known)
-  failures = storage.read_failures(outputs, known)
+  failures = storage.read_failures(outputs, known, is_junit)
   print(report.render(entries, failures, triage.run(entries, failures)))
 }
 
-fn draft(known: Path, outputs: [cli.File], number: GroupNumber) {
+fn draft(known: Path, outputs: [cli.File], is_junit: Bool, number: GroupNumber) {
   // It registers just what the engineer drafted, and doesn't report success without doing so.
   claim before storage.register(path, added) {
     path == known and last editor.draft_entries returned drafted and drafted == added
@@ -62,7 +70,7 @@ fn draft(known: Path, outputs: [cli.File], number: GroupNumber) {
   claim if succeeds { storage.register returned _ }
 
   entries = storage.read_known(known)
-  failures = storage.read_failures(outputs, known)
+  failures = storage.read_failures(outputs, known, is_junit)
   groups = triage.run(entries, failures).groups
   group = groups.get(number - 1) else fail NoSuchGroup { number, count: groups.size }
   additions = editor.draft_entries(number, group, failures)
@@ -76,8 +84,8 @@ fn draft(known: Path, outputs: [cli.File], number: GroupNumber) {
 
 fn run(command: Command) {
   match command {
-    :label(known, outputs) => label(known.path(), outputs)
-    :draft(known, outputs, options) => draft(known.path(), outputs, options.group)
+    :label(known, outputs, options) => label(known.path(), outputs, options.junit)
+    :draft(known, outputs, options) => draft(known.path(), outputs, options.junit, options.group)
   }
 }
 
@@ -94,6 +102,7 @@ fn main() -> u8 {
       io.Error(error) => report_error(2, error.unquoted())
       storage.InvalidKnownFile(file) =>
         report_error(2, "{file.name}:{file.line_number}: expected TICKET: signature")
+      storage.InvalidReport(invalid) => report_error(2, invalid.message())
       NoSuchGroup(missing) => report_error(
         2,
         "there's no group {missing.number}: found {missing.count.with_noun("group", "groups")}",

@@ -707,3 +707,243 @@ test "whatever fails, the known issues are the old ones or the new ones" with sc
     check_all_or_nothing("draft known logs/d", reads: ["label known logs"])
   })
 }
+
+const nightly_report = """
+  <?xml version="1.0" encoding="UTF-8"?>
+  <testsuites>
+  <testsuite name="nightly" tests="7" failures="1" errors="0">
+  <testcase classname="tests.cart" name="test_add" time="0.1"><system-out>Connection refused, retrying</system-out></testcase>
+  <testcase classname="tests.cart" name="test_tax[eu]"><failure message="KeyError: 'region'">cart/tax.py:41: in rate</failure></testcase>
+  <testcase classname="tests.cart" name="test_gift"><skipped message="Connection refused"/></testcase>
+  <testcase classname="tests.login" name="test_guest"><error message="setup failed">OSError: Connection refused</error></testcase>
+  <testcase classname="tests.render" name="test_pdf"><system-out>loading fonts</system-out><failure message="worker crashed"/><error message="lock still held">after 30 s</error></testcase>
+  <testcase classname="tests.billing" name="test_total"><failure message="KeyError: 'region'">cart/tax.py:57: in rate</failure></testcase>
+  <testcase classname="tests.billing" name="test_empty"/>
+  </testsuite>
+  </testsuites>
+  """
+
+test "labels each failure in a JUnit report" with scenarios {
+  with_tool(() => {
+    write_file("known", "NET-12: Connection refused\n")
+    write_file("night.junit", nightly_report)
+
+    expect run_command("label known night.junit --junit") == CommandResult {
+      stdout: """
+        NET-12: Connection refused
+          tests.login.test_guest (night.junit)
+
+        Group 1 (2 failures)
+          | KeyError: 'region'
+          | cart/tax.py:<n>: in rate
+          tests.cart.test_tax[eu] (night.junit)
+          tests.billing.test_total (night.junit)
+
+        Group 2 (1 failure)
+          | worker crashed
+          | lock still held
+          | after <n> s
+          tests.render.test_pdf (night.junit)
+
+        4 failures: 1 known, 3 unmatched in 2 groups
+
+        """,
+    }
+  })
+}
+
+test "a report's escapes and CDATA are decoded once, and its color codes are accepted"
+    with scenarios {
+  with_tool(() => {
+    write_file("known", "API-1: want <ok> & \"done\"\nWEB-2: &lt;p&gt;\nXML-3: CDATA\n")
+    write_file(
+      "r.xml",
+      """
+        \u{feff}<?xml version="1.0" encoding="UTF-8"?>
+        <testsuite name="s">
+        <testcase name="escaped"><failure>want &lt;ok&gt; &amp; "done"</failure></testcase>
+        <testcase name="in &lt;message&gt;"><failure message="want &#60;ok&#x3e; &amp; &quot;done&quot;"/></testcase>
+        <testcase name="pieces"><failure><![CDATA[want <ok>]]> &amp;<!-- note --> "done"</failure></testcase>
+        <testcase name="twice"><failure>got &amp;lt;p&amp;gt;</failure></testcase>
+        <testcase name="kept"><failure><![CDATA[got &lt;p&gt;]]></failure></testcase>
+        <testcase name="once"><failure>got &lt;p&gt;<![CDATA[</failure></testcase><testcase name="x"><failure>]]></failure></testcase>
+        <testcase name="raw color"><failure>\u{1b}[31mdisk is full\u{1b}[0m</failure></testcase>
+        <testcase name="escaped color"><failure message="&#27;[1mdisk is full&#x1B;[0m&#10;giving up"/></testcase>
+        </testsuite>
+        """,
+    )
+
+    expect run_command("label known r.xml --junit") == CommandResult {
+      stdout: """
+        API-1: want <ok> & "done"
+          escaped (r.xml)
+          in <message> (r.xml)
+          pieces (r.xml)
+
+        WEB-2: &lt;p&gt;
+          twice (r.xml)
+          kept (r.xml)
+
+        Group 1 (2 failures)
+          | disk is full
+          raw color (r.xml)
+          escaped color (r.xml)
+
+        Group 2 (1 failure)
+          | got <p></failure></testcase><testcase name="x"><failure>
+          once (r.xml)
+
+        8 failures: 5 known, 3 unmatched in 2 groups
+
+        """,
+    }
+  })
+}
+
+test "a failure in a report is labeled only by its own output" with scenarios {
+  with_tool(() => {
+    write_file("known", "NET-12: Connection refused\nDB-7: db.internal: Connection refused\n")
+    write_file(
+      "r.xml",
+      """
+        <?xml version="1.0" encoding="UTF-8"?>
+        <testsuite name="shop.CartTest">
+        <properties><property name="note" value="Connection refused"/></properties>
+        <testcase classname="shop.CartTest" name="saves"><failure message="Connection refused"/><system-err>db.internal: Connection refused</system-err></testcase>
+        <testcase classname="shop.CartTest" name="loads"><failure message="no cart"/><system-out>cache: Connection refused</system-out></testcase>
+        <testcase classname="shop.CartTest" name="flaky"><flakyFailure message="Connection refused"><stackTrace>Connection refused</stackTrace></flakyFailure></testcase>
+        <testcase classname="shop.CartTest" name="survives Connection refused"><failure type="Connection refused" message="wrong total"><!-- Connection refused --></failure><rerunFailure message="Connection refused"><system-out>Connection refused</system-out></rerunFailure></testcase>
+        <testcase classname="shop.CartTest" name="split"><system-err>cleaning up</system-err><system-out>refused</system-out><failure>Connection </failure></testcase>
+        <system-out>db.internal: Connection refused</system-out>
+        </testsuite>
+        """,
+    )
+
+    expect run_command("label known r.xml --junit") == CommandResult {
+      stdout: """
+        NET-12: Connection refused
+          shop.CartTest.loads (r.xml)
+
+        DB-7: db.internal: Connection refused
+          shop.CartTest.saves (r.xml)
+
+        Group 1 (1 failure)
+          | wrong total
+          shop.CartTest.survives Connection refused (r.xml)
+
+        Group 2 (1 failure)
+          | refused
+          | Connection
+          | cleaning up
+          shop.CartTest.split (r.xml)
+
+        4 failures: 2 known, 2 unmatched in 2 groups
+
+        """,
+    }
+  })
+}
+
+test "a named file that isn't a whole report stops the run" with scenarios {
+  with_editor("TICKET>IO-3", () => {
+    write_file("good.xml", nightly_report)
+    expect_stop("known", "known:1:1: bad XML: expected <")
+    expect_stop("typo.xml", "typo.xml: no such file or folder")
+    write_file("r.xml", "")
+    expect_stop("r.xml", "r.xml:1:1: bad XML: it's cut short")
+    write_file("r.xml", "<testsuite>\n<testcase><failure/></testcase>\n")
+    expect_stop("r.xml", "r.xml:3:1: bad XML: it's cut short")
+    write_file("r.xml", "<testsuite><testcase name='passed'>&x;</testcase></testsuite>")
+    expect_stop("r.xml", "r.xml:1:39: bad XML: unknown escape &x;")
+    write_file("r.xml", concat(["<testsuite>", [0xff], "</testsuite>"]))
+    expect_stop("r.xml", "r.xml: it isn't UTF-8 text")
+    write_file("r.xml", "<coverage/>")
+    expect_stop("r.xml", "r.xml: it isn't a JUnit report")
+  })
+}
+
+// Neither command prints or adds anything, though good.xml has failures.
+fn expect_stop(outputs: Str, message: Str) {
+  for command in ["label", "draft"] {
+    expect run_command("{command} known good.xml {outputs} --junit") == refusal(2, message)
+    expect read_file("known") == known_file
+  }
+}
+
+test "a draft works on a report's groups" with scenarios {
+  with_editor("TICKET>CART-5", () => {
+    write_file("known", "NET-12: Connection refused\n")
+    write_file("night.junit", nightly_report)
+    expect run_command("draft known night.junit --junit --group 3")
+      == refusal(2, "there's no group 3: found 2 groups")
+    expect run_command("draft known night.junit --junit") == CommandResult {
+      stdout: """
+        Added CART-5: KeyError: 'region'
+          tests.cart.test_tax[eu] (night.junit)
+          tests.billing.test_total (night.junit)
+
+        4 failures: 3 known, 1 unmatched in 1 group
+
+        """,
+    }
+
+    expect read_file("known") == "NET-12: Connection refused\nCART-5: KeyError: 'region'\n"
+  })
+}
+
+test "a line that's pasted from a report's decoded output is refused" with scenarios {
+  with_saves([], () => {
+    write_file("r.xml", "<testsuite><error message='KeyError: &apos;user&apos;'/></testsuite>")
+    write_file("saves/0", "KeyError:  'user'")
+    expect run_command("draft known r.xml --junit") == refusal(
+      1,
+      "drafted: KeyError:  'user'\ntriage: nothing was added: "
+        + "this is just a failure's output, so put a ticket's name in front of it: KeyError:  'user'",
+    )
+  })
+}
+
+test "without --junit, a report is one failure's output" with scenarios {
+  with_tool(() => {
+    write_file("r.xml", nightly_report)
+    expect run_command("label known r.xml").stdout
+      == "NET-1: refused\n  r.xml\n\n1 failure: 1 known, 0 unmatched\n"
+  })
+}
+
+test "a test's name can't add a line to the report" with scenarios {
+  with_tool(() => {
+    write_file("r.xml", "<testsuite name='a&#10;DB-2: &#27;b'><error>refused</error></testsuite>")
+    expect run_command("label known r.xml --junit").stdout
+      == "NET-1: refused\n  a\u{fffd}DB-2: \u{fffd}b (r.xml)\n\n1 failure: 1 known, 0 unmatched\n"
+  })
+}
+
+test "a night gets the same labels and groups from a report as from files" (
+  issues: Issues,
+  night: Night,
+) with scenarios {
+  with_tool(() => {
+    write_file(
+      "known",
+      List.filled_by(issues.size, at => "T-{at}: {issues[at].signature}\n").join(""),
+    )
+    var tests = ""
+    for index, lines in night {
+      write_file("night/{index}", output_of(lines))
+      (message, rest) = (lines.first_items(1), lines[min(lines.size, 1)..])
+      tests += """
+        <testcase name="disk full"><system-out>lock</system-out></testcase>
+        <testcase name="night/{index}">
+          <system-err>{output_of(rest)}</system-err>
+          <failure type="disk full" message="{output_of(message)}"/>
+        </testcase>
+        """
+    }
+
+    write_file("r.xml", "<testsuite>{tests}<system-out>disk full</system-out></testsuite>")
+    result = run_command("label known r.xml --junit")
+    expect CommandResult { ..result, stdout: result.stdout.replace(" (r.xml)", "") }
+      == run_command("label known night")
+  })
+}

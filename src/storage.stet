@@ -2,8 +2,11 @@
 import cli
 import file_details
 import io
+import scan
+import ./junit
 import ./known_issues { Entry }
 import ./matching { Failure }
+import ./xml
 
 pub data InvalidKnownFile { name: Text, line_number: Int }
 
@@ -76,7 +79,7 @@ fn identity(path: Path) -> Text {
 
 // Reads a failure from each file, and names it by its path. The known issues may be kept in the
 // same folder, and aren't a failure.
-pub fn read_failures(outputs: [cli.File], known: Path) -> List<Failure> {
+fn read_outputs(outputs: [cli.File], known: Path) -> List<Failure> {
   var failures = List<Failure>(), seen = Set<Text>()
   for output in outputs {
     for path in files_at(output.path()) {
@@ -88,4 +91,40 @@ pub fn read_failures(outputs: [cli.File], known: Path) -> List<Failure> {
   }
 
   failures
+}
+
+// Each holds the file's name.
+pub type InvalidReport = malformed(Text, scan.ParseError) | another_root(Text)
+
+pub fn InvalidReport.message(self) -> Text {
+  match self {
+    :malformed(name, error) => "{name}:{error.line}:{error.column}: bad XML: {error.message}"
+    :another_root(name) => "{name}: it isn't a JUnit report"
+  }
+}
+
+// Returns none for XML that isn't a report.
+fn read_report(path: Path) -> List<Failure>? {
+  contents = io.read(path)
+  if junit.has_another_root(contents) { return none }
+  text = contents.utf8() else fail io.error(path, :not_utf8)
+  elements = xml.parse(text) catch e { fail InvalidReport.malformed(path.display(), e) }
+  junit.failures(elements, path.display())
+}
+
+fn read_reports(outputs: [cli.File]) -> List<Failure> {
+  var failures = List<Failure>(), reports = Set<Text>()
+  for output in outputs {
+    path = output.path()
+    key = identity(path)
+    if reports.has(key) { continue }
+    failures.append(read_report(path) else fail InvalidReport.another_root(path.display()))
+    reports.add(key)
+  }
+
+  failures
+}
+
+pub fn read_failures(outputs: [cli.File], known: Path, is_junit: Bool) -> List<Failure> {
+  if is_junit { read_reports(outputs) } else { read_outputs(outputs, known) }
 }

@@ -237,3 +237,22 @@ pub fn parse(document: Str) -> List<Element> {
   if not input.is_at_end() { fail input.error("expected nothing after the root") }
   elements
 }
+
+// Returns the root's name, whatever comes after it, or none if the file breaks or ends first. The
+// file may be in UTF-16, or in any encoding that extends ASCII.
+pub fn root_name(contents: [u8]) -> Text? {
+  document = match contents {
+    [0xff, 0xfe, ..] => Text.from_utf16(contents.chunks(2).filter_map(unit => unit.le16(0)))
+    [0xfe, 0xff, ..] => Text.from_utf16(contents.chunks(2).filter_map(unit => unit.be16(0)))
+    else => contents.utf8_lossy()
+  }
+
+  var input = scan.new(document)
+  skip_prolog(edit input) catch _ { return none }
+  name = read_name(edit input) catch _ { return none }
+
+  // The tag has to go on, or "<testsu" would pass for another root.
+  input.skip_while(blanks)
+  next = try input.peek()
+  if next is '>' | '/' or starts_name(next) { name } else { none }
+}

@@ -90,3 +90,21 @@ test "a document that's cut anywhere is refused" {
 test "elements nest to any depth" {
   expect parse("<a>".repeat(100_000) + "</a>".repeat(100_000)).size == 100_000
 }
+
+test root_name {
+  "\u{feff}<?xml version='1.0'?><!DOCTYPE b><!-- <c> --><a>" => "a"
+  "<a/><b"       => "a"
+  "<a\nb="       => "a"
+  ""             => none
+  "log <a>"      => none
+  "<!-- <a>"     => none
+  "<a"           => none
+  "<a\n"         => none
+  "<a\u{0}\u{0}" => none
+}
+
+test "the root's name is found in other encodings" {
+  expect root_name(concat(["<!-- caf", [0xe9], " --><a>", [0xe9]])) == "a"
+  expect root_name([0xff, 0xfe, '<', 0, 'a', 0, '>', 0]) == "a"
+  expect root_name([0xfe, 0xff, 0, '<', 0, 'a', 0, '>', 0]) == "a"
+}
