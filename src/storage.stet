@@ -61,9 +61,11 @@ pub fn register(path: Path, additions: [Entry]) -> Change {
 
 fn is_hidden(name: Str) -> Bool { name.starts_with(".") or name.contains("/.") }
 
+fn is_folder(path: Path) -> Bool { io.stat(path)?.kind == :folder }
+
 // Returns the files in a folder and below it, in order of name, or the path itself if it's a file.
 fn files_at(path: Path) -> List<Path> {
-  if io.stat(path)?.kind != :folder { return [path] }
+  if not is_folder(path) { return [path] }
   io
     .walk(path, enter: below => not is_hidden(below))
     .filter(entry => entry.stat.kind is :file | :link and not is_hidden(entry.name))
@@ -93,13 +95,17 @@ fn read_outputs(outputs: [cli.File], known: Path) -> List<Failure> {
   failures
 }
 
-// Each holds the file's name.
-pub type InvalidReport = malformed(Text, scan.ParseError) | another_root(Text)
+// Each holds the name of the file or folder.
+pub type InvalidReport =
+  | malformed(Text, scan.ParseError)
+  | another_root(Text)
+  | none_in_folder(Text)
 
 pub fn InvalidReport.message(self) -> Text {
   match self {
     :malformed(name, error) => "{name}:{error.line}:{error.column}: bad XML: {error.message}"
     :another_root(name) => "{name}: it isn't a JUnit report"
+    :none_in_folder(name) => "{name}: there's no JUnit report in it"
   }
 }
 
@@ -112,19 +118,38 @@ fn read_report(path: Path) -> List<Failure>? {
   junit.failures(elements, path.display())
 }
 
-fn read_reports(outputs: [cli.File]) -> List<Failure> {
+// A link to a folder may have reports behind it, so it's read and stops the run, as it does among
+// plain outputs.
+fn may_be_report(path: Path, known: Path) -> Bool {
+  (path.display().ends_with(".xml") or is_folder(path)) and not io.is_same_file(path, known)
+}
+
+// Each output has to be a report or hold one, even if an earlier output had the same report.
+fn read_reports(outputs: [cli.File], known: Path) -> List<Failure> {
   var failures = List<Failure>(), reports = Set<Text>()
   for output in outputs {
-    path = output.path()
-    key = identity(path)
-    if reports.has(key) { continue }
-    failures.append(read_report(path) else fail InvalidReport.another_root(path.display()))
-    reports.add(key)
+    named = output.path()
+    is_searched = is_folder(named)
+    var has_report = false
+    for path in files_at(named) {
+      if is_searched and not may_be_report(path, known) { continue }
+      key = identity(path)
+      if not reports.has(key) {
+        failures.append(read_report(path) else continue)
+        reports.add(key)
+      }
+
+      has_report = true
+    }
+
+    if has_report { continue }
+    if is_searched { fail InvalidReport.none_in_folder(named.display()) }
+    fail InvalidReport.another_root(named.display())
   }
 
   failures
 }
 
 pub fn read_failures(outputs: [cli.File], known: Path, is_junit: Bool) -> List<Failure> {
-  if is_junit { read_reports(outputs) } else { read_outputs(outputs, known) }
+  if is_junit { read_reports(outputs, known) } else { read_outputs(outputs, known) }
 }

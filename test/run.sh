@@ -47,6 +47,29 @@ ln -s 7 runs/latest
 "$PROGRAM" label known runs/* "$PWD/runs/7/a" > out
 grep -qx '1 failure: 1 known, 0 unmatched' out
 
+# A report may come through a pipe.
+report='<testsuite><error>refused</error></testsuite>'
+echo "$report" | "$PROGRAM" label known /dev/fd/3 --junit 3<&0 > out
+grep -qx '1 failure: 1 known, 0 unmatched' out
+
+# Among reports, a link is followed as above. One that isn't named .xml only matters if there could
+# be reports behind it.
+mkdir -p reports/7
+echo "$report" > reports/7/a.xml
+ln -s 7/a.xml reports/b.xml
+ln -s 7/a.xml reports/c.log
+ln -s missing reports/d.log
+"$PROGRAM" label known reports --junit > out
+grep -qx '2 failures: 2 known, 0 unmatched' out
+for target in 7 ../runs; do
+  ln -sfn "$target" reports/latest
+  code=0
+  "$PROGRAM" label known reports --junit > out 2> err || code=$?
+  test "$code" = 2
+  test ! -s out
+  grep -q '^triage: reports/latest: ' err
+done
+
 # This editor makes a typo, and mends it once it's been told.
 cat > editor <<'END'
 if grep -q '^# NOT ADDED: no failure in the group has this text: lots the lock$' "$1"; then
