@@ -2,6 +2,8 @@
 import ./matching { Failure }
 import ./xml { Element }
 
+part junit_rules
+
 // A file that breaks before its root may have been a report, so this is false for it.
 pub fn has_another_root(contents: [u8]) -> Bool {
   xml.root_name(contents) is some(root) and root != "testsuites" and root != "testsuite"
@@ -10,6 +12,9 @@ pub fn has_another_root(contents: [u8]) -> Bool {
 fn is_problem(element: Element) -> Bool { element.name is "failure" | "error" }
 
 fn has_failed(element: Element, elements: [Element]) -> Bool {
+  proved require has_children_in(element, elements)
+  claim result == is_failure(element, elements)
+
   element.name is "testcase" | "testsuite"
     and element.children.any(child => is_problem(elements[child]))
 }
@@ -22,31 +27,58 @@ fn name_of(failed: Element, path: Str) -> Text {
 
 // Ends the part's last line, so that no signature can match across two parts.
 fn add_part(edit output: List<u8>, part: Str) {
+  claim output == old output + as_lines(part.bytes)
+
   output.extend(part)
   if not part.is_empty() and not part.ends_with("\n") { output.push('\n') }
 }
 
-fn output_of(failed: Element, elements: [Element]) -> List<u8> {
-  var output = List<u8>()
-  for child in failed.children {
-    if not is_problem(elements[child]) { continue }
-    add_part(edit output, elements[child].attribute("message"))
-    add_part(edit output, elements[child].text)
-  }
+fn stream_of(failed: Element, stream: Str, elements: [Element]) -> List<u8> {
+  proved require has_children_in(failed, elements)
+  claim result == failed.children.flat_map(at => stream_lines(at, stream, elements))
 
-  for stream in ["system-out", "system-err"] {
-    for child in failed.children {
-      if elements[child].name == stream { add_part(edit output, elements[child].text) }
-    }
+  var output = List<u8>()
+  for done, child in failed.children {
+    invariant output == failed.children[..done].flat_map(at => stream_lines(at, stream, elements))
+
+    if elements[child].name == stream { add_part(edit output, elements[child].text) }
   }
 
   output
 }
 
+fn output_of(failed: Element, elements: [Element]) -> List<u8> {
+  proved require has_children_in(failed, elements)
+  claim result == own_output(failed, elements)
+
+  var output = List<u8>()
+  for done, child in failed.children {
+    invariant output == failed.children[..done].flat_map(at => problem_lines(at, elements))
+
+    if not is_problem(elements[child]) { continue }
+    add_part(edit output, elements[child].attribute("message"))
+    add_part(edit output, elements[child].text)
+  }
+
+  output + stream_of(failed, "system-out", elements) + stream_of(failed, "system-err", elements)
+}
+
 // `path` is the report's, as it's shown.
 pub fn failures(elements: [Element], path: Str) -> List<Failure> {
+  proved require xml.is_tree(elements)
+
+  // There's a failure for each element that's one, in order, and it has just its own output.
+  spec failed = elements.filter(element => is_failure(element, elements))
+  claim result.size == failed.size
+    and every at, element in failed { result[at].output == own_output(element, elements) }
+
   var found = List<Failure>(), uses = Map<Text, Int>()
-  for element in elements {
+  for done, element in elements {
+    spec seen = elements[..done].filter(earlier => is_failure(earlier, elements))
+
+    invariant found.size == seen.size
+      and every at, earlier in seen { found[at].output == own_output(earlier, elements) }
+
     if not has_failed(element, elements) { continue }
     name = name_of(element, path)
     uses.increment(name)

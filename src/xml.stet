@@ -16,6 +16,16 @@ pub fn Element.attribute(self, name: Str) -> Str {
   @attributes[at].1
 }
 
+// An element's children begin after it, and belong to no other element.
+pub spec fn is_tree(elements: [Element]) -> Bool {
+  every parent, element in elements {
+    every child in element.children {
+      parent < child < elements.size
+        and every other, rival in elements { other == parent or not rival.children.has(child) }
+    }
+  }
+}
+
 const blanks = ascii_set(" \t\r\n")
 const text_ends = ascii_set("<&")
 const value_ends = ascii_set("<&\"'")
@@ -197,9 +207,13 @@ fn skip_prolog(edit input: Scanner) {
 
 // Reads the root and all that's in it. Elements may nest to any depth, so this doesn't recurse.
 fn read_root(edit input: Scanner) -> List<Element> {
+  claim if succeeds { is_tree(result) }
+
   var elements = List<Element>(), open = List<Size>()
   if read_start_tag(edit input, edit elements) { open.push(0) }
   while open.last() is some(current) {
+    invariant is_tree(elements) and every position in open { position < elements.size }
+
     text = input.eat_until_one_of(text_ends)
     if text.contains("]]>") { fail input.error("]]> is outside CDATA") }
     elements[current].text.add(text)
@@ -224,6 +238,9 @@ fn read_root(edit input: Scanner) -> List<Element> {
 
 // Returns the elements in the order in which they begin.
 pub fn parse(document: Str) -> List<Element> {
+  claim never panics
+  claim if succeeds { is_tree(result) }
+
   var input = scan.new(document)
   for noncharacter in ["\u{fffe}", "\u{ffff}"] {
     if document.find_bytes(noncharacter) is some(at) {
@@ -241,6 +258,8 @@ pub fn parse(document: Str) -> List<Element> {
 // Returns the root's name, whatever comes after it, or none if the file breaks or ends first. The
 // file may be in UTF-16, or in any encoding that extends ASCII.
 pub fn root_name(contents: [u8]) -> Text? {
+  claim never panics
+
   document = match contents {
     [0xff, 0xfe, ..] => Text.from_utf16(contents.chunks(2).filter_map(unit => unit.le16(0)))
     [0xfe, 0xff, ..] => Text.from_utf16(contents.chunks(2).filter_map(unit => unit.be16(0)))
