@@ -33,3 +33,92 @@ spec fn own_output(failed: Element, elements: [Element]) -> [u8] {
     + failed.children.flat_map(at => stream_lines(at, "system-out", elements))
     + failed.children.flat_map(at => stream_lines(at, "system-err", elements))
 }
+
+// Whether the element at `at` is one that holds output, and has the text in one piece.
+spec fn has_printed(at: Int, text: [u8], elements: [Element]) -> Bool {
+  if is_named(at, "failure", elements) or is_named(at, "error", elements) {
+    elements[at].attribute("message").bytes.contains(text) or elements[at].text.bytes.contains(text)
+  } else {
+    (is_named(at, "system-out", elements) or is_named(at, "system-err", elements))
+      and elements[at].text.bytes.contains(text)
+  }
+}
+
+// A signature is one line. It can't match what the test didn't print, as by running from one part
+// into the next, and it can't miss what the test did print.
+pub proof fn matches_just_what_was_printed(failed: Element, elements: [Element], signature: [u8]) {
+  require signature.size > 0, not signature.has('\n')
+  claim own_output(failed, elements).contains(signature)
+    == any child in failed.children { has_printed(child, signature, elements) }
+
+  problems_match(failed.children, elements, signature)
+  stream_matches(failed.children, "system-out", elements, signature)
+  stream_matches(failed.children, "system-err", elements, signature)
+  spec first = failed.children.flat_map(at => problem_lines(at, elements))
+  spec second = failed.children.flat_map(at => stream_lines(at, "system-out", elements))
+  spec third = failed.children.flat_map(at => stream_lines(at, "system-err", elements))
+  lines_match_apart(first, second, signature)
+  lines_match_apart(first + second, third, signature)
+}
+
+spec fn is_ended(lines: [u8]) -> Bool { lines.size == 0 or lines[lines.size - 1] == '\n' }
+
+proof fn lines_match_apart(above: [u8], below: [u8], signature: [u8]) {
+  require signature.size > 0, not signature.has('\n')
+  require is_ended(above) or below == ['\n']
+  claim (above + below).contains(signature)
+    == (above.contains(signature) or below.contains(signature))
+}
+
+proof fn part_matches(part: [u8], signature: [u8]) {
+  require signature.size > 0, not signature.has('\n')
+  claim is_ended(as_lines(part)) and as_lines(part).contains(signature) == part.contains(signature)
+
+  lines_match_apart(part, ['\n'], signature)
+}
+
+proof fn problems_match(children: [Size], elements: [Element], signature: [u8]) {
+  decreases children.size
+  require signature.size > 0, not signature.has('\n')
+
+  spec lines = children.flat_map(at => problem_lines(at, elements))
+  claim is_ended(lines)
+  claim lines.contains(signature) == any child in children {
+    (is_named(child, "failure", elements) or is_named(child, "error", elements))
+      and has_printed(child, signature, elements)
+  }
+
+  if children.last() is some(last) {
+    spec earlier = children[..children.size - 1]
+    problems_match(earlier, elements, signature)
+    spec above = earlier.flat_map(at => problem_lines(at, elements))
+    prove lines == above + problem_lines(last, elements)
+    lines_match_apart(above, problem_lines(last, elements), signature)
+    if last < elements.size {
+      spec message = elements[last].attribute("message").bytes
+      part_matches(message, signature)
+      part_matches(elements[last].text.bytes, signature)
+      lines_match_apart(as_lines(message), as_lines(elements[last].text.bytes), signature)
+    }
+  }
+}
+
+proof fn stream_matches(children: [Size], stream: Str, elements: [Element], signature: [u8]) {
+  decreases children.size
+  require signature.size > 0, not signature.has('\n')
+
+  spec lines = children.flat_map(at => stream_lines(at, stream, elements))
+  claim is_ended(lines)
+  claim lines.contains(signature) == any child in children {
+    is_named(child, stream, elements) and elements[child].text.bytes.contains(signature)
+  }
+
+  if children.last() is some(last) {
+    spec earlier = children[..children.size - 1]
+    stream_matches(earlier, stream, elements, signature)
+    spec above = earlier.flat_map(at => stream_lines(at, stream, elements))
+    prove lines == above + stream_lines(last, stream, elements)
+    lines_match_apart(above, stream_lines(last, stream, elements), signature)
+    if last < elements.size { part_matches(elements[last].text.bytes, signature) }
+  }
+}
