@@ -66,6 +66,7 @@ fn output_of(failed: Element, elements: [Element]) -> List<u8> {
 // `path` is the report's, as it's shown.
 pub fn failures(elements: [Element], path: Str) -> List<Failure> {
   proved require xml.is_tree(elements)
+  claim never panics
 
   // There's a failure for each element that's one, in order, and it has just its own output.
   spec failed = elements.filter(element => is_failure(element, elements))

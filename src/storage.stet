@@ -111,6 +111,20 @@ pub fn InvalidReport.message(self) -> Text {
 
 // Returns none for XML that isn't a report.
 fn read_report(path: Path) -> List<Failure>? {
+  // A file is skipped only for its root. Otherwise all of it is read as XML, or the run stops.
+  claim if succeeds {
+    any io.read(from, _) returned bytes {
+      from == path
+        and if result is some(found) {
+          any xml.parse(document) returned parsed {
+            document.bytes == bytes and found == junit.failures(parsed, path.display())
+          }
+        } else {
+          junit.has_another_root(bytes)
+        }
+    }
+  }
+
   contents = io.read(path)
   if junit.has_another_root(contents) { return none }
   text = contents.utf8() else fail io.error(path, :not_utf8)
