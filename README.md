@@ -61,6 +61,42 @@ Output can't always tell an outage from a banner. So a banner alone can group un
 and an outage can still be split over several groups, which one drafted signature then labels
 together.
 
+## Reading JUnit reports
+
+With `--junit`, `label` and `draft` take JUnit XML reports, or folders of them, as the outputs:
+
+    $ cd example
+    $ triage label known-issues.txt reports --junit
+    NET-12: Connection refused
+      login.test_guest (reports/linux.xml)
+
+    Group 1 (2 failures)
+      | KeyError: 'region'
+      | cart/tax.py:<n>: in rate
+      cart.test_tax (reports/linux.xml)
+      billing.test_total (reports/linux.xml)
+
+    3 failures: 1 known, 2 unmatched in 1 group
+
+A report is UTF-8 XML whose root is `testsuites` or `testsuite`. A file that you name may have any
+name. In folders, only names that end in `.xml` are read, and XML with another root is skipped.
+
+A failure is a `testcase` or `testsuite` with a `failure` or `error` directly in it. If several in a
+report have the same name, the second ends in ` #2`, and so on. Its output is the `message` and the
+text of each `failure` or `error`, then its `system-out`, and then its `system-err`. Escapes and
+CDATA are decoded, so write a signature as the test printed it.
+
+**What the surrounding suite printed isn't part of a test's output.** Some runners put all that was
+printed in the suite's `system-out` and `system-err`, and a signature from there won't label its
+tests. Have the runner record output for each test, or choose text from the failure itself.
+
+The run stops with exit code 2, and prints and adds nothing, if a report is empty, cut short, not
+UTF-8 or otherwise malformed, if a named file isn't a report, or if a named folder has none.
+
+Reports are read one at a time, each held whole in memory. One of 200 MB, with 100,000 tests and
+1,000 failures, took 1 second and 440 MB. With 40 properties for each test, it took 2 seconds and
+1.1 GB.
+
 ## Drafting a signature
 
     $ triage draft known-issues.txt logs --group 1
@@ -85,7 +121,7 @@ are numbered from the largest, so their numbers change after an addition. Withou
 the first.
 
 The exit code is 0 on success, even with unmatched failures, 1 if a draft added nothing, and 2 for a
-wrong argument or a file that can't be read or written.
+wrong argument, a broken or missing JUnit report, or a file that can't be read or written.
 
 All the output is held in memory. 900 failures with 750 MB of output and 5,000 signatures took 21
 seconds and 2.8 GB. Megabytes of signatures can take up to 4 GB more, and are then searched for in
@@ -134,6 +170,17 @@ isn't found in the middle of a word.
 
 Only tested: finding and reading the outputs, the counts in the titles and the summary, the order of
 sections and of shared lines, the cutting of long lines, and all that `draft` prints.
+
+**JUnit reports.** Proved (src/junit.stet, src/junit_rules.stet and src/xml.stet):
+- Once a report's XML has been read, it gives one failure for each `testcase` or `testsuite` with a
+  `failure` or `error` directly in it, in order, and no others.
+- That failure's output is just its own parts, in the order above. A signature occurs in it exactly
+  if it occurs within one of those parts.
+- No file can make the XML reader panic, and it gives no element to two parents.
+
+Only tested: that the XML is decoded rightly and refused if it's malformed, the failures' names,
+finding the reports and counting each once, when the run stops, and that reports get the same labels
+and groups as files with the same outputs.
 
 **The known issues.** Proved (src/known_issues.stet, src/storage.stet and src/main.stet):
 - Every line that isn't blank or a comment is read as an entry, in order. A text is refused exactly

@@ -1094,3 +1094,17 @@ test "a report that's cut anywhere isn't taken for a whole one, or for other XML
   expect not junit.has_another_root(cut)
   expect xml.parse(cut) fails scan.ParseError { .. }
 }
+
+const readme: [u8] = embed "../README.md"
+const example_known: [u8] = embed "../example/known-issues.txt"
+const example_report: [u8] = embed "../example/reports/linux.xml"
+
+test "the README's example of --junit prints what it shows" with scenarios {
+  with_tool(() => {
+    write_file("known-issues.txt", example_known)
+    write_file("reports/linux.xml", example_report)
+    command = "label known-issues.txt reports --junit"
+    shown = run_command(command).stdout.lines().map(line => "{"    {line}".trim_end()}\n").join("")
+    expect readme.contains("$ triage {command}\n{shown}\n")
+  })
+}
