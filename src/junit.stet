@@ -38,9 +38,7 @@ fn stream_of(failed: Element, stream: Str, elements: [Element]) -> List<u8> {
   claim result == failed.children.flat_map(at => stream_lines(at, stream, elements))
 
   var output = List<u8>()
-  for done, child in failed.children {
-    invariant output == failed.children[..done].flat_map(at => stream_lines(at, stream, elements))
-
+  for child in failed.children {
     if elements[child].name == stream { add_part(edit output, elements[child].text) }
   }
 

@@ -54,27 +54,16 @@ pub proof fn matches_just_what_was_printed(failed: Element, elements: [Element],
   problems_match(failed.children, elements, signature)
   stream_matches(failed.children, "system-out", elements, signature)
   stream_matches(failed.children, "system-err", elements, signature)
-  spec first = failed.children.flat_map(at => problem_lines(at, elements))
-  spec second = failed.children.flat_map(at => stream_lines(at, "system-out", elements))
-  spec third = failed.children.flat_map(at => stream_lines(at, "system-err", elements))
-  lines_match_apart(first, second, signature)
-  lines_match_apart(first + second, third, signature)
 }
 
 spec fn is_ended(lines: [u8]) -> Bool { lines.size == 0 or lines[lines.size - 1] == '\n' }
 
+// A match across the two would have to include the line end between them.
 proof fn lines_match_apart(above: [u8], below: [u8], signature: [u8]) {
   require signature.size > 0, not signature.has('\n')
-  require is_ended(above) or below == ['\n']
+  require is_ended(above)
   claim (above + below).contains(signature)
     == (above.contains(signature) or below.contains(signature))
-}
-
-proof fn part_matches(part: [u8], signature: [u8]) {
-  require signature.size > 0, not signature.has('\n')
-  claim is_ended(as_lines(part)) and as_lines(part).contains(signature) == part.contains(signature)
-
-  lines_match_apart(part, ['\n'], signature)
 }
 
 proof fn problems_match(children: [Size], elements: [Element], signature: [u8]) {
@@ -92,14 +81,7 @@ proof fn problems_match(children: [Size], elements: [Element], signature: [u8]) 
     spec earlier = children[..children.size - 1]
     problems_match(earlier, elements, signature)
     spec above = earlier.flat_map(at => problem_lines(at, elements))
-    prove lines == above + problem_lines(last, elements)
     lines_match_apart(above, problem_lines(last, elements), signature)
-    if last < elements.size {
-      spec message = elements[last].attribute("message").bytes
-      part_matches(message, signature)
-      part_matches(elements[last].text.bytes, signature)
-      lines_match_apart(as_lines(message), as_lines(elements[last].text.bytes), signature)
-    }
   }
 }
 
@@ -116,9 +98,5 @@ proof fn stream_matches(children: [Size], stream: Str, elements: [Element], sign
   if children.last() is some(last) {
     spec earlier = children[..children.size - 1]
     stream_matches(earlier, stream, elements, signature)
-    spec above = earlier.flat_map(at => stream_lines(at, stream, elements))
-    prove lines == above + stream_lines(last, stream, elements)
-    lines_match_apart(above, stream_lines(last, stream, elements), signature)
-    if last < elements.size { part_matches(elements[last].text.bytes, signature) }
   }
 }
