@@ -12,6 +12,12 @@ pub data Element {
 
 // A missing attribute is the same as an empty one.
 pub fn Element.attribute(self, name: Str) -> Str {
+  claim if @attributes.any(((key, _)) => key == name) {
+    @attributes.any(((key, value)) => key == name and value == result)
+  } else {
+    result == ""
+  }
+
   at = @attributes.find_where(((key, _)) => key == name) else return ""
   @attributes[at].1
 }
