@@ -11,13 +11,14 @@ None.
 5. Adding a signature never loses, changes or reorders the known issues, even after a crash or when two people add at once.
 6. Unmatched failures with the same masked lines, in any order, are in one group, unless they have no such lines.
 7. Masking hides only numbers, addresses, temporary paths and color codes.
-8. The report lists each failure exactly once, under its own signature or group.
+8. The report lists each failure exactly once, under its own signature or group. With `--junit`, it's one path in a line's bracket.
 9. Any signatures and outputs that can be read get a report.
 10. Of two or more unmatched failures, at most half are left alone in their groups while sharing a masked line that no labeled failure has. Gathering them parts no failures that were in one group, and changes no label.
 11. `draft` never adds a line that is, as a whole, just text from the group's output.
 12. With `--junit`, either the run stops, or every failure in the reports is listed exactly once, and nothing else is.
 13. A failure in a JUnit report is labeled only by its own output, never by another test's text or by the markup.
 14. A night gets the same labels and groups from JUnit reports as from files with the same outputs in the same order.
+15. A line names only reports in which its test failed, and none of them twice.
 
 ## Other rules
 - A signature's length is counted in characters (Unicode code points), and not in bytes.
@@ -47,7 +48,9 @@ None.
 - Tabs and line ends are kept as they're written, even in a `message`, where XML would make them spaces.
 - An element's text is what's directly in it. An element inside a `failure`, `error`, `system-out` or `system-err` adds nothing to it.
 - A part of the output that's empty adds no line.
-- ` #2` counts failures, and not tests that passed. Names are compared before their control characters are replaced.
+- ` #2` counts a report's failures, whatever their labels, and not tests that passed. Names are compared before their control characters are replaced, within a report and between reports.
+- `label` gives failures one line if they have the same name and the same ` #2` or other number, and are under the same heading. So a test that fails for different reasons has a line under each (rule 8), even for two signatures of one ticket.
+- A shared line stands where its first failure would. It has all its reports' paths, in the order they're read. A comma or a bracket in a path isn't escaped.
 - A report that's reached by two paths counts once, but counts for each named folder that has it. A link to a report is a report of its own.
 - A link that leads to a folder or out of its own stops the run even if its name doesn't end in `.xml`, since there may be reports behind it.
 - The known issues' own file is skipped in a folder. If it's named as an output, it stops the run like any file that isn't a report.
