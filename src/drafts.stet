@@ -40,7 +40,7 @@ fn suggestion_lines(group: Group, members: [Failure]) -> Text {
 // Tabs are kept, so that text can be copied from here into a signature.
 fn sample(member: Failure) -> Text {
   output = member.output.utf8_lossy()
-  var text = comment("The end of {member.name}:")
+  var text = comment("The end of {report.full_name(member)}:")
   for line in output.lines().last_items(sample_lines) {
     text += "# | {report.shortened(line).split('\t').map(part => report.printable(part)).join("\t")}\n"
   }
@@ -51,7 +51,7 @@ fn sample(member: Failure) -> Text {
 pub fn template(number: Int, group: Group, failures: [Failure]) -> Text {
   members = group.members.map(member => failures[member])
   var text = comment(report.group_title(number, group))
-  for member in members.first_items(max_names) { text += comment("  {member.name}") }
+  for member in members.first_items(max_names) { text += comment("  {report.full_name(member)}") }
   if members.size > max_names { text += comment("  and {members.size - max_names} more") }
   text += """
     #

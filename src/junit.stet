@@ -1,5 +1,5 @@
 // Finds the failures in a JUnit XML report, and what each of them printed.
-import ./matching { Failure }
+import ./matching { Failure, Source }
 import ./xml { Element }
 
 part junit_rules
@@ -19,10 +19,10 @@ fn has_failed(element: Element, elements: [Element]) -> Bool {
     and element.children.any(child => is_problem(elements[child]))
 }
 
-fn name_of(failed: Element, path: Str) -> Text {
+fn name_of(failed: Element) -> Text {
   (class, given) = (failed.attribute("classname"), failed.attribute("name"))
   name = if given.is_empty() { "unnamed" } else { given }
-  if class.is_empty() { "{name} ({path})" } else { "{class}.{name} ({path})" }
+  if class.is_empty() { name } else { "{class}.{name}" }
 }
 
 // Ends the part's last line, so that no signature can match across two parts.
@@ -79,11 +79,12 @@ pub fn failures(elements: [Element], path: Str) -> List<Failure> {
       and every at, earlier in seen { found[at].output == own_output(earlier, elements) }
 
     if not has_failed(element, elements) { continue }
-    name = name_of(element, path)
+    name = name_of(element)
     uses.increment(name)
     found.push(Failure {
-      name: if uses[name] == 1 { name } else { "{name} #{uses[name]}" },
+      name,
       output: output_of(element, elements),
+      source: Source { report: path, number: uses[name] },
     })
   }
 

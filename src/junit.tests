@@ -1,8 +1,12 @@
+import ./report
+
 fn failures_in(body: Str) -> List<Failure> {
   failures(xml.parse("<testsuites>{body}</testsuites>"), "r")
 }
 
-fn names(body: Str) -> Text { failures_in(body).map(failure => failure.name).join(", ") }
+fn names(body: Str) -> Text {
+  failures_in(body).map(failure => report.full_name(failure)).join(", ")
+}
 
 test names {
   "<testcase classname='a' name='b'><failure/><error/></testcase>"                 => "a.b (r)"
@@ -117,7 +121,7 @@ test "a report gives the failures of the tree that it was written from" (tests: 
   expect found.size == model.size
   for at, (name, parts) in model {
     earlier = model[..at].count(((other, _)) => other == name)
-    expect found[at].name == if earlier == 0 { name } else { "{name} #{earlier + 1}" }
+    expect report.full_name(found[at]) == if earlier == 0 { name } else { "{name} #{earlier + 1}" }
     lines = parts.map(part => writable(part)).filter(part => not part.is_empty())
     expect found[at].output == lines.map(part => "{part.trim_suffix("\n")}\n").join("").bytes
   }

@@ -894,6 +894,24 @@ test "a draft works on a report's groups" with scenarios {
   })
 }
 
+test "a draft names each report's failure on a line of its own" with scenarios {
+  // The editor fails at first, so that its draft is kept.
+  with_editor("TICKET>QUIT", () => {
+    twice = "<testcase name='pay'><error>no cart</error></testcase>".repeat(2)
+    for path in ["a.xml", "b.xml"] { write_file(path, "<testsuite>{twice}</testsuite>") }
+    names = ["pay (a.xml)", "pay (a.xml) #2", "pay (b.xml)", "pay (b.xml) #2"]
+    stderr = run_command("draft known a.xml b.xml --junit").stderr
+    (_, some(file)) = stderr.trim().cut_text("the draft is in ") else panic("{stderr}")
+    shown = read_file(file) else panic("a failed editor's draft is kept")
+    expect shown.starts_with("# Group 1 (4 failures)\n#   {names.join("\n#   ")}\n#\n")
+    expect shown.lines().has("# The end of pay (a.xml):")
+
+    write_file("edits", "TICKET>CART-5")
+    expect run_command("draft known a.xml b.xml --junit").stdout
+      == "Added CART-5: no cart\n  {names.join("\n  ")}\n\n4 failures: 4 known, 0 unmatched\n"
+  })
+}
+
 test "a line that's pasted from a report's decoded output is refused" with scenarios {
   with_saves([], () => {
     write_file("r.xml", "<testsuite><error message='KeyError: &apos;user&apos;'/></testsuite>")

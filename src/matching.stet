@@ -2,7 +2,11 @@
 import extra/multi_search
 import ./known_issues { Entry }
 
-pub data Failure { name: Text, output: List<u8> }
+// The name is its file's path, or if it has a source, its test's name.
+pub data Failure { name: Text, output: List<u8>, source: Source? = none }
+
+// A JUnit report's path. The report's failures with one name are numbered from 1.
+pub data Source { report: Text, number: Int }
 
 // The position of the winning entry among the known issues, or none for an unmatched failure.
 pub type Label = Size?

@@ -20,6 +20,12 @@ pub fn shortened(line: Str) -> Text {
   if line.size > shown_line_size { "{line.first_bytes(shown_line_size)}…" } else { line }
 }
 
+pub fn full_name(failure: Failure) -> Text {
+  source = failure.source else return failure.name
+  number = if source.number == 1 { "" } else { " #{source.number}" }
+  "{failure.name} ({source.report}){number}"
+}
+
 pub fn group_title(number: Int, group: Group) -> Text {
   "Group {number} ({group.members.size.with_noun("failure", "failures")})"
 }
@@ -55,10 +61,10 @@ fn section_lines(
     and above.is_prefix_of(result)
     and result[result.size - 1] == ""
   claim every row, member in section.members {
-    result[above.size + row] == "  {failures[member].name}"
+    result[above.size + row] == "  {full_name(failures[member])}"
   }
 
-  names = section.members.map(member => "  {failures[member].name}")
+  names = section.members.map(member => "  {full_name(failures[member])}")
   heading_lines(section.heading, entries, triage.groups) + names + [""]
 }
 
@@ -136,7 +142,7 @@ pub fn render_additions(
         else => ""
       }
 
-      lines.push("  {failure.name}{note}")
+      lines.push("  {full_name(failure)}{note}")
     }
 
     lines.push("")
