@@ -51,6 +51,6 @@ None.
 - ` #2` counts a report's failures, whatever their labels, and not tests that passed. Names are compared before their control characters are replaced, within a report and between reports.
 - `label` gives failures one line if they have the same name and the same ` #2` or other number, and are under the same heading. So a test that fails for different reasons has a line under each (rule 8), even for two signatures of one ticket.
 - A shared line stands where its first failure would. It has all its reports' paths, in the order they're read. A comma or a bracket in a path isn't escaped.
-- A report that's reached by two paths counts once, but counts for each named folder that has it. A link to a report is a report of its own.
+- A report that's reached by two paths counts once, but counts for each named folder that has it. A link to a report is a report of its own, and counts once too.
 - A link that leads to a folder or out of its own stops the run even if its name doesn't end in `.xml`, since there may be reports behind it.
 - The known issues' own file is skipped in a folder. If it's named as an output, it stops the run like any file that isn't a report.

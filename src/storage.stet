@@ -138,6 +138,17 @@ fn may_be_report(path: Path, known: Path) -> Bool {
   (path.display().ends_with(".xml") or is_folder(path)) and not io.is_same_file(path, known)
 }
 
+// A link is a report of its own, but only one, however its path is spelled. Its inode alone won't
+// do, since `cp -al` gives that to a link in another folder, which may lead to another report.
+fn report_identity(path: Path) -> Text {
+  link = file_details.metadata(path, follow: false) else return identity(path)
+  if link.kind != :link { return identity(path) }
+
+  // A descriptor such as /dev/fd/3 may lead to nothing that has a path.
+  target = io.real_path(path) catch io.Error { reason: :missing, .. } { return identity(path) }
+  "{link.device}:{link.inode} -> {target}"
+}
+
 // Each output has to be a report or hold one, even if an earlier output had the same report.
 fn read_reports(outputs: [cli.File], known: Path) -> List<Failure> {
   var failures = List<Failure>(), reports = Set<Text>()
@@ -147,7 +158,7 @@ fn read_reports(outputs: [cli.File], known: Path) -> List<Failure> {
     var has_report = false
     for path in files_at(named) {
       if is_searched and not may_be_report(path, known) { continue }
-      key = identity(path)
+      key = report_identity(path)
       if not reports.has(key) {
         failures.append(read_report(path) else continue)
         reports.add(key)

@@ -52,6 +52,11 @@ report='<testsuite><error>refused</error></testsuite>'
 echo "$report" | "$PROGRAM" label known /dev/fd/3 --junit 3<&0 > out
 grep -qx '1 failure: 1 known, 0 unmatched' out
 
+# Or through the descriptor of a file that has been removed.
+echo "$report" > removed.xml
+{ rm removed.xml; "$PROGRAM" label known /dev/fd/3 --junit > out; } 3< removed.xml
+grep -qx '1 failure: 1 known, 0 unmatched' out
+
 # Among reports, a link is followed as above. One that isn't named .xml only matters if there could
 # be reports behind it.
 mkdir -p reports/7
@@ -61,6 +66,16 @@ ln -s 7/a.xml reports/c.log
 ln -s missing reports/d.log
 "$PROGRAM" label known reports --junit > out
 grep -qx '2 failures: 2 known, 0 unmatched' out
+
+# A link to a report counts once too, however it's reached.
+ln -s reports tonight
+"$PROGRAM" label known reports ./reports/b.xml tonight "$PWD/reports" --junit | diff out -
+
+# A hard link to that link is another report if it leads to another file.
+cp -al reports copied
+"$PROGRAM" label known reports/b.xml copied/b.xml --junit > out
+grep -qx '2 failures: 2 known, 0 unmatched' out
+
 for target in 7 ../runs; do
   ln -sfn "$target" reports/latest
   code=0
