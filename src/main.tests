@@ -1012,10 +1012,9 @@ test "folders are searched for reports, and each failure in them is listed once"
       stdout: """
         NET-12: Connection refused
           smoke (out/linux.xml)
-          cart.pay (out/linux.xml)
+          cart.pay (out/linux.xml, out/mac/r.xml)
           cart.pay (out/linux.xml) #3
           mac (out/mac/r.xml)
-          cart.pay (out/mac/r.xml)
 
         Group 1 (1 failure)
           | teardown hung
@@ -1111,6 +1110,231 @@ test "a report that's cut anywhere isn't taken for a whole one, or for other XML
   cut = nightly_report[..each(0..nightly_report.size)]
   expect not junit.has_another_root(cut)
   expect xml.parse(cut) fails scan.ParseError { .. }
+}
+
+test "a test that fails in several reports has one line, whatever each printed" with scenarios {
+  with_tool(() => {
+    write_file("known", "NET-12: Connection refused\n")
+    write_file(
+      "out/linux.xml",
+      """
+        <testsuite name="night">
+          <testcase classname="login" name="test_admin"/>
+          <testcase classname="login" name="test_guest"><failure message="10.0.0.4:80: Connection refused"/></testcase>
+        </testsuite>
+        """,
+    )
+    write_file(
+      "out/mac.xml",
+      """
+        <testsuite name="night">
+          <testcase classname="login" name="test_admin"><failure message="Connection refused"/></testcase>
+          <testcase classname="login" name="test_guest"><failure message="10.0.0.9:80: Connection refused after 3 tries"/></testcase>
+        </testsuite>
+        """,
+    )
+    write_file(
+      "out/windows.xml",
+      """
+        <testsuite name="night">
+          <testcase classname="login" name="test_guest"><failure message="Connection refused"/></testcase>
+          <testcase classname="login" name="test_admin"/>
+        </testsuite>
+        """,
+    )
+
+    expect run_command("label known out --junit") == CommandResult {
+      stdout: """
+        NET-12: Connection refused
+          login.test_guest (out/linux.xml, out/mac.xml, out/windows.xml)
+          login.test_admin (out/mac.xml)
+
+        4 failures: 4 known, 0 unmatched
+
+        """,
+    }
+  })
+}
+
+test "unmatched failures share lines in the order that's read, and are all counted" with scenarios {
+  with_tool(() => {
+    write_file("known", "NET-12: Connection refused\n")
+    write_file(
+      "linux.xml",
+      """
+        <testsuite name="night">
+          <testcase classname="billing" name="total"><failure message="OSError: disk 1 is full"/></testcase>
+          <testcase classname="cart" name="tax"><failure message="OSError: disk 2 is full"/></testcase>
+          <testcase classname="render" name="pdf"><failure message="worker crashed"/></testcase>
+        </testsuite>
+        """,
+    )
+    write_file(
+      "win.xml",
+      """
+        <testsuite name="night">
+          <testcase classname="render" name="pdf"><failure message="worker crashed"/></testcase>
+          <testcase classname="cart" name="tax"><failure message="OSError: disk 7 is full"/></testcase>
+        </testsuite>
+        """,
+    )
+
+    expect run_command("label known win.xml linux.xml --junit") == CommandResult {
+      stdout: """
+        Group 1 (3 failures)
+          | OSError: disk <n> is full
+          cart.tax (win.xml, linux.xml)
+          billing.total (linux.xml)
+
+        Group 2 (2 failures)
+          | worker crashed
+          render.pdf (win.xml, linux.xml)
+
+        5 failures: 0 known, 5 unmatched in 2 groups
+
+        """,
+    }
+  })
+}
+
+test "a second failure with one name goes with the other reports' second" with scenarios {
+  with_tool(() => {
+    write_file("known", "NET-12: Connection refused\n")
+    write_file(
+      "out/a.xml",
+      """
+        <testsuite name="night">
+          <testcase classname="cart" name="pay"><failure message="Connection refused"/></testcase>
+          <testcase classname="cart" name="pay"><failure message="Connection refused"/></testcase>
+        </testsuite>
+        """,
+    )
+    write_file(
+      "out/b.xml",
+      """
+        <testsuite name="night">
+          <testcase classname="cart" name="pay"><failure message="Connection refused"/></testcase>
+          <testcase classname="cart" name="pay"><failure message="Connection refused"/></testcase>
+          <testcase classname="cart" name="pay"><failure message="Connection refused"/></testcase>
+        </testsuite>
+        """,
+    )
+    write_file(
+      "out/c.xml",
+      """
+        <testsuite name="night">
+          <testcase classname="cart" name="pay"><failure message="Connection refused"/></testcase>
+        </testsuite>
+        """,
+    )
+
+    expect run_command("label known out --junit") == CommandResult {
+      stdout: """
+        NET-12: Connection refused
+          cart.pay (out/a.xml, out/b.xml, out/c.xml)
+          cart.pay (out/a.xml, out/b.xml) #2
+          cart.pay (out/b.xml) #3
+
+        6 failures: 6 known, 0 unmatched
+
+        """,
+    }
+  })
+}
+
+test "a bracket or a #2 in a name or a path is just text" with scenarios {
+  with_tool(() => {
+    write_file("known", "NET-12: Connection refused\n")
+    write_file(
+      "out/a (arm).xml",
+      """
+        <testsuite name="night">
+          <testcase classname="sum" name="adds (1, 2)"><failure message="Connection refused"/></testcase>
+          <testcase classname="cart" name="loads"><failure message="Connection refused"/></testcase>
+          <testcase name="issue #2"><failure message="Connection refused"/></testcase>
+        </testsuite>
+        """,
+    )
+    write_file(
+      "out/b.xml",
+      """
+        <testsuite name="night">
+          <testcase classname="sum" name="adds (1, 3)"><failure message="Connection refused"/></testcase>
+          <testcase classname="shop" name="loads"><failure message="Connection refused"/></testcase>
+          <testcase classname="sum" name="adds (1, 2)"><failure message="Connection refused"/></testcase>
+          <testcase name="issue"><failure message="Connection refused"/></testcase>
+          <testcase name="issue"><failure message="Connection refused"/></testcase>
+        </testsuite>
+        """,
+    )
+
+    expect run_command("label known out --junit") == CommandResult {
+      stdout: """
+        NET-12: Connection refused
+          sum.adds (1, 2) (out/a (arm).xml, out/b.xml)
+          cart.loads (out/a (arm).xml)
+          issue #2 (out/a (arm).xml)
+          sum.adds (1, 3) (out/b.xml)
+          shop.loads (out/b.xml)
+          issue (out/b.xml)
+          issue (out/b.xml) #2
+
+        8 failures: 8 known, 0 unmatched
+
+        """,
+    }
+  })
+}
+
+test "a suite that fails in several reports has one line, with each report once" with scenarios {
+  with_tool(() => {
+    write_file("known", "NET-12: Connection refused\n")
+    write_file(
+      "out/linux/r.xml",
+      """
+        <testsuite name="smoke">
+          <error message="setup: Connection refused"/>
+        </testsuite>
+        """,
+    )
+    write_file(
+      "out/mac/r.xml",
+      """
+        <testsuite name="smoke">
+          <error message="setup: Connection refused"/>
+        </testsuite>
+        """,
+    )
+
+    expect run_command("label known out/mac/r.xml out --junit") == CommandResult {
+      stdout: """
+        NET-12: Connection refused
+          smoke (out/mac/r.xml, out/linux/r.xml)
+
+        2 failures: 2 known, 0 unmatched
+
+        """,
+    }
+  })
+}
+
+test "without --junit, files with names like a test's keep their own lines" with scenarios {
+  with_tool(() => {
+    write_file("known", "NET-12: Connection refused\n")
+    write_file("out/pay (linux.xml)", "Connection refused\n")
+    write_file("out/pay (mac.xml)", "Connection refused\n")
+
+    expect run_command("label known out") == CommandResult {
+      stdout: """
+        NET-12: Connection refused
+          out/pay (linux.xml)
+          out/pay (mac.xml)
+
+        2 failures: 2 known, 0 unmatched
+
+        """,
+    }
+  })
 }
 
 const readme: [u8] = embed "../README.md"

@@ -2,7 +2,7 @@
 import printf
 import ./known_issues { Entry }
 import ./matching { Failure }
-import ./sections { Section }
+import ./sections { Row, Section }
 import ./triage { Group, Triage }
 
 const shown_lines = 3
@@ -20,10 +20,19 @@ pub fn shortened(line: Str) -> Text {
   if line.size > shown_line_size { "{line.first_bytes(shown_line_size)}…" } else { line }
 }
 
-pub fn full_name(failure: Failure) -> Text {
+fn name_in(reports: [Text], failure: Failure) -> Text {
   source = failure.source else return failure.name
   number = if source.number == 1 { "" } else { " #{source.number}" }
-  "{failure.name} ({source.report}){number}"
+  "{failure.name} ({reports.join(", ")}){number}"
+}
+
+pub fn full_name(failure: Failure) -> Text {
+  source = failure.source else return failure.name
+  name_in([source.report], failure)
+}
+
+fn row_name(row: Row, failures: [Failure]) -> Text {
+  name_in(row.filter_map(member => failures[member].source?.report), failures[row[0]])
 }
 
 pub fn group_title(number: Int, group: Group) -> Text {
@@ -55,16 +64,15 @@ fn section_lines(
   failures: [Failure],
   triage: Triage,
 ) -> List<Text> {
-  // The heading, a line with each member's name, a blank line, and nothing else.
+  // The heading, a line for each row, a blank line, and nothing else.
   spec above = heading_lines(section.heading, entries, triage.groups)
-  claim result.size == above.size + section.members.size + 1
+  spec rows = section.rows(failures)
+  claim result.size == above.size + rows.size + 1
     and above.is_prefix_of(result)
     and result[result.size - 1] == ""
-  claim every row, member in section.members {
-    result[above.size + row] == "  {full_name(failures[member])}"
-  }
+  claim every at, row in rows { result[above.size + at] == "  {row_name(row, failures)}" }
 
-  names = section.members.map(member => "  {full_name(failures[member])}")
+  names = section.rows(failures).map(row => "  {row_name(row, failures)}")
   heading_lines(section.heading, entries, triage.groups) + names + [""]
 }
 

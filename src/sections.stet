@@ -1,4 +1,5 @@
-// Decides under which heading the report lists each failure.
+// Decides under which heading the report lists each failure, and which failures share a line.
+import ./matching { Failure }
 import ./triage { Triage }
 
 // A position among the known issues, or among the groups.
@@ -73,4 +74,21 @@ fn known_sections(triage: Triage, entry_count: Size) -> List<Section> {
   }
 
   sections
+}
+
+// The positions of the failures that share a line.
+pub type Row = List<Int>
+
+// Failures with equal keys share a row. Two files never do, even if their names look alike.
+type RowKey = test(Text, Int) | file(Int)
+
+fn row_key(member: Int, failures: [Failure]) -> RowKey {
+  source = failures[member].source else return :file(member)
+  :test(failures[member].name, source.number)
+}
+
+// Only one section's failures are put together, since a test may fail for another reason in another
+// report, and that failure belongs under its own heading.
+pub fn Section.rows(self, failures: [Failure]) -> List<Row> {
+  @members.group_by(member => row_key(member, failures)).values()
 }
