@@ -1337,6 +1337,107 @@ test "without --junit, files with names like a test's keep their own lines" with
   })
 }
 
+fn failed_test(name: Str, message: Str) -> Text {
+  "<testcase name='{name}'><failure message='{message}'/></testcase>"
+}
+
+test "a test that fails for different reasons has a line under each" with scenarios {
+  with_tool(() => {
+    messages = ["refused", "no route", "disk full", "refused", "lost the lock", "disk full"]
+    for at, message in messages {
+      write_file("out/{at}.xml", "<testsuite>{failed_test("pay", message)}</testsuite>")
+    }
+
+    expect run_command("label known out --junit").stdout == """
+      NET-1: refused
+        pay (out/0.xml, out/3.xml)
+
+      NET-1: no route
+        pay (out/1.xml)
+
+      Group 1 (2 failures)
+        | disk full
+        pay (out/2.xml, out/5.xml)
+
+      Group 2 (1 failure)
+        | lost the lock
+        pay (out/4.xml)
+
+      6 failures: 3 known, 3 unmatched in 2 groups
+
+      """
+  })
+}
+
+test "tests whose names only look alike keep their own lines" with scenarios {
+  with_tool(() => {
+    write_file("a.xml", "<testsuite>{failed_test("pay&#9;now", "refused")}</testsuite>")
+    write_file("b.xml", "<testsuite>{failed_test("pay now", "refused")}</testsuite>")
+    expect run_command("label known a.xml b.xml --junit").stdout.lines()[1..3]
+      == ["  pay now (a.xml)", "  pay now (b.xml)"]
+  })
+}
+
+table Tested | title: Str {
+  pay        | "pay"
+  numbered   | "pay #2"
+  bracketed  | "pay (0.xml)"
+}
+
+type Platform = List<(Tested, Printed)> where it.size <= 5
+type Platforms = List<Platform> where 1 <= it.size <= 4
+
+// A failure, and the " #2" or the like that its line ends with.
+data Listed { title: Text, report: Text, suffix: Text }
+
+// The ticket's rule, for the failures under one heading.
+fn shared_lines_of(listed: [Listed]) -> List<Text> {
+  var lines = List<Text>()
+  for failure in listed {
+    same = listed.filter(other => other.title == failure.title and other.suffix == failure.suffix)
+    if same[0] != failure { continue }
+    lines.push("  {failure.title} ({same.map(other => other.report).join(", ")}){failure.suffix}")
+  }
+
+  lines
+}
+
+test "several reports are labeled as files are, but with each test's lines joined" (
+  issues: Issues,
+  platforms: Platforms,
+) with scenarios {
+  with_tool(() => {
+    write_file(
+      "known",
+      List.filled_by(issues.size, at => "T-{at}: {issues[at].signature}\n").join(""),
+    )
+    write_file("night/.keep", "")
+    var listed = List<Listed>(), reports = ""
+
+    // The reports are named last first, so that they aren't read in the order of their names.
+    for number, failed in reverse platforms {
+      report = "{number}.xml"
+      reports += " {report}"
+      tests = failed.map(((tested, printed)) => failed_test(tested.title, printed.text))
+      write_file(report, "<testsuite><testcase name='pay'/>{tests.join("")}</testsuite>")
+      for at, (tested, printed) in failed {
+        earlier = failed[..at].count(((other, _)) => other == tested)
+        suffix = if earlier == 0 { "" } else { " #{earlier + 1}" }
+        write_file("night/{listed.size.zero_pad(2)}", printed.text)
+        listed.push(Listed { title: tested.title, report, suffix })
+      }
+    }
+
+    expected = blocks_of(run_command("label known night").stdout).map(block => {
+      above = [block.heading] + block.shown.map(line => "  | {line}")
+      (above + shared_lines_of(block.members.map(member => listed[member]))).join("\n")
+    })
+
+    expect run_command("label known{reports} --junit")
+      == CommandResult { stdout: "{expected.join("\n\n")}\n" }
+  })
+}
+
 const readme: [u8] = embed "../README.md"
 const example_known: [u8] = embed "../example/known-issues.txt"
 const example_report: [u8] = embed "../example/reports/linux.xml"
