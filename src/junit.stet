@@ -71,12 +71,31 @@ pub fn failures(elements: [Element], path: Str) -> List<Failure> {
   claim result.size == failed.size
     and every at, element in failed { result[at].output == own_output(element, elements) }
 
+  // Each has its own test's name and this report's path. No two with one name have the same number,
+  // so no two can share a line.
+  claim every at, element in failed {
+    result[at].name == name_of(element) and result[at].source?.report == path
+  }
+
+  claim result.all_distinct(failure => (failure.name, failure.source?.number))
+
   var found = List<Failure>(), uses = Map<Text, Int>()
   for done, element in elements {
     spec seen = elements[..done].filter(earlier => is_failure(earlier, elements))
 
     invariant found.size == seen.size
       and every at, earlier in seen { found[at].output == own_output(earlier, elements) }
+    invariant every at, earlier in seen {
+      found[at].name == name_of(earlier) and found[at].source?.report == path
+    }
+
+    invariant every failure in found {
+      failure.source is some(source)
+        and uses.has(failure.name)
+        and source.number <= uses[failure.name]
+    }
+
+    invariant found.all_distinct(failure => (failure.name, failure.source?.number))
 
     if not has_failed(element, elements) { continue }
     name = name_of(element)

@@ -32,6 +32,16 @@ pub fn full_name(failure: Failure) -> Text {
 }
 
 fn row_name(row: Row, failures: [Failure]) -> Text {
+  // A file has just its name. A test's bracket has a path for each failure, which is its report's.
+  claim result == match failures[row[0]].source {
+    none => failures[row[0]].name
+    some(source) => {
+      reports = row.filter_map(member => failures[member].source?.report)
+      number = if source.number == 1 { "" } else { " #{source.number}" }
+      "{failures[row[0]].name} ({reports.join(", ")}){number}"
+    }
+  }
+
   name_in(row.filter_map(member => failures[member].source?.report), failures[row[0]])
 }
 

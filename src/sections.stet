@@ -87,8 +87,39 @@ fn row_key(member: Int, failures: [Failure]) -> RowKey {
   :test(failures[member].name, source.number)
 }
 
+// They're one failure, or failures in JUnit reports with the same name and the same number.
+pub spec fn is_same_test(first: Int, second: Int, failures: [Failure]) -> Bool {
+  0 <= first < failures.size
+    and 0 <= second < failures.size
+    and (first == second
+      or (failures[first].source is some(one)
+        and failures[second].source is some(other)
+        and failures[first].name == failures[second].name
+        and one.number == other.number))
+}
+
 // Only one section's failures are put together, since a test may fail for another reason in another
 // report, and that failure belongs under its own heading.
 pub fn Section.rows(self, failures: [Failure]) -> List<Row> {
+  require every member in @members { 0 <= member < failures.size }
+
+  // A row has all of one test's failures in this section, in their order, and no others.
+  claim every row in result {
+    row.size > 0 and row == @members.filter(member => is_same_test(row[0], member, failures))
+  }
+
+  // Each failure is in a row, and in only one.
+  claim every member in @members {
+    any row in result { row.has(member) }
+  }
+
+  claim every i, row in result {
+    every j, other in result {
+      if i != j {
+        every member in row { not other.has(member) }
+      }
+    }
+  }
+
   @members.group_by(member => row_key(member, failures)).values()
 }
