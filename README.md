@@ -68,7 +68,7 @@ With `--junit`, `label` and `draft` take JUnit XML reports, or folders of them, 
     $ cd example
     $ triage label known-issues.txt reports --junit
     NET-12: Connection refused
-      login.test_guest (reports/linux.xml)
+      login.test_guest (reports/linux.xml, reports/mac.xml)
 
     Group 1 (2 failures)
       | KeyError: 'region'
@@ -76,13 +76,19 @@ With `--junit`, `label` and `draft` take JUnit XML reports, or folders of them, 
       cart.test_tax (reports/linux.xml)
       billing.test_total (reports/linux.xml)
 
-    3 failures: 1 known, 2 unmatched in 1 group
+    4 failures: 2 known, 2 unmatched in 1 group
+
+`label` gives a test that failed in several reports one line, with their paths in the order they
+were read. If it failed for different reasons, it has a line under each signature or group, with
+just the reports that belong there. The titles and the summary count failures, and not lines.
+`draft` lists each failure by itself.
 
 A report is UTF-8 XML whose root is `testsuites` or `testsuite`. A file that you name may have any
 name. In folders, only names that end in `.xml` are read, and XML with another root is skipped.
 
 A failure is a `testcase` or `testsuite` with a `failure` or `error` directly in it. If several in a
-report have the same name, the second ends in ` #2`, and so on. Its output is the `message` and the
+report have the same name, the second ends in ` #2`, and so on. That one shares a line with other
+reports' second, as in `cart.pay (a.xml, b.xml) #2`. A failure's output is the `message` and the
 text of each `failure` or `error`, then its `system-out`, and then its `system-err`. Escapes and
 CDATA are decoded, so write a signature as the test printed it.
 
@@ -165,22 +171,27 @@ isn't found in the middle of a word.
 - When `label` succeeds, it has printed the report on what it read, and nothing else. It writes no
   file.
 - The report lists each failure exactly once, under its own ticket and signature or its own group.
+- Under one heading, failures share a line exactly if they're from JUnit reports and have the same
+  name and the same ` #2` or other number. Its bracket has each one's path, and no others.
 - The lines shown for a group are the first of its shared lines, and no name or output can break a
   line in two.
 
 Only tested: finding and reading the outputs, the counts in the titles and the summary, the order of
-sections and of shared lines, the cutting of long lines, and all that `draft` prints.
+sections, of the lines in them and of a line's paths, the cutting of long lines, and all that `draft`
+prints.
 
 **JUnit reports.** Proved (src/junit.stet, src/junit_rules.stet and src/xml.stet):
 - Once a report's XML has been read, it gives one failure for each `testcase` or `testsuite` with a
   `failure` or `error` directly in it, in order, and no others.
 - That failure's output is just its own parts, in the order above. A signature occurs in it exactly
   if it occurs within one of those parts.
+- Each of those failures has its own report's path, and no two of them can share a line. So a line
+  names no report twice, so long as each report is read once.
 - No file can make the XML reader panic, and it gives no element to two parents.
 
-Only tested: that the XML is decoded rightly and refused if it's malformed, the failures' names,
-finding the reports and counting each once, when the run stops, and that reports get the same labels
-and groups as files with the same outputs.
+Only tested: that the XML is decoded rightly and refused if it's malformed, the failures' names and
+which number each gets, finding the reports and reading each once, when the run stops, and that
+reports get the same labels and groups as files with the same outputs.
 
 **The known issues.** Proved (src/known_issues.stet, src/storage.stet and src/main.stet):
 - Every line that isn't blank or a comment is read as an entry, in order. A text is refused exactly
