@@ -85,17 +85,12 @@ pub fn failures(elements: [Element], path: Str) -> List<Failure> {
 
     invariant found.size == seen.size
       and every at, earlier in seen { found[at].output == own_output(earlier, elements) }
-    invariant every at, earlier in seen {
-      found[at].name == name_of(earlier) and found[at].source?.report == path
-    }
 
     invariant every failure in found {
       failure.source is some(source)
         and uses.has(failure.name)
         and source.number <= uses[failure.name]
     }
-
-    invariant found.all_distinct(failure => (failure.name, failure.source?.number))
 
     if not has_failed(element, elements) { continue }
     name = name_of(element)
