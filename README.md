@@ -143,29 +143,30 @@ src/triage.stet):
 - A failure's signature occurs in its output, none that occurs is longer, and ties go to the
   earliest. A failure is unmatched only if no signature occurs.
 - Every unmatched failure is in exactly one group, once, and no labeled failure is in any.
-- A group of two or more has a shared masked line, and all its members have each line that's
-  recorded as shared.
+- The members of a group of two or more share a masked line. Every member has each of the group's
+  shared lines.
 - Unmatched failures with the same masked lines, in any order, are in one group, unless they have
   no such lines at all.
-- Of two or more unmatched failures, at most half are left alone in their groups while sharing a
-  masked line that no labeled failure has. Gathering an outage changes no group of two or more
-  (src/outages.stet).
-- No input is refused. Nothing in a triage can panic, apart from the choice of the lines that groups
-  form around, and the search's recursion, which halves the signatures each time.
+- Take any masked line that no labeled failure has. Of two or more unmatched failures, at most half
+  have that line and are alone in their groups. Putting such failures together changes no group of
+  two or more (src/outages.stet).
+- No input is refused, and none can cause a crash, with the exceptions below.
 
-Which lines groups form around, and so which failures with different lines end up together, is only
-tested, against a slow, plain version. So is that a triage ends.
+Only tested: which lines groups form around, and so which failures with different lines end up
+together; that choosing those lines can't crash; that the search can't run out of stack; and that a
+run ends, and how soon.
 
 **Masking.** Proved, against a separate description in src/masking_rules.stet:
 - A masked line is a printed line with only numbers, addresses, temporary paths, color codes and
   the blanks around it hidden. Every other byte is kept, in order, and no digit is left. These are
   known by their shape alone (NOTES.md), so text that has the same shape is hidden too.
 - Every printed line that still has a letter once it's masked is among its output's masked lines.
-- Two lines with no slash, backslash or escape code are never masked alike if they differ in a
-  letter, other than the hexadecimal ones and x, X, T and n.
+- Two lines that are masked alike have the same letters, in the same order. This leaves out lines
+  with a slash, a backslash or an escape code, and the letters that a number or its mask can have:
+  a to f, A to F, x, X, T and n.
 
-Only tested: that every address, temporary path and color code is recognized, and that an address
-isn't found in the middle of a word.
+It isn't proved that every address, temporary path and color code is hidden, and some are missed
+(REVIEWS.md). The usual forms are tested, and so is that an address isn't found inside a word.
 
 **The report.** Proved (src/sections.stet, src/report.stet and `label` in src/main.stet):
 - When `label` succeeds, it has printed the report on what it read, and nothing else. It writes no
@@ -173,21 +174,21 @@ isn't found in the middle of a word.
 - The report lists each failure exactly once, under its own ticket and signature or its own group.
 - Under one heading, failures share a line exactly if they're from JUnit reports and have the same
   name and the same ` #2` or other number. Its bracket has each one's path, and no others.
-- The lines shown for a group are the first of its shared lines, and no name or output can break a
-  line in two.
+- A group shows up to three of its shared lines, and no others.
+- No name or output can break a line of the report in two.
 
 Only tested: finding and reading the outputs, the counts in the titles and the summary, the order of
-sections, of the lines in them and of a line's paths, the cutting of long lines, and all that `draft`
-prints.
+sections, of the lines in them and of a line's paths, and all that `draft` prints. So is how a line
+is shown if it's cut for length, or has a tab or another character that's unsafe to print.
 
 **JUnit reports.** Proved (src/junit.stet, src/junit_rules.stet and src/xml.stet):
 - Once a report's XML has been read, it gives one failure for each `testcase` or `testsuite` with a
   `failure` or `error` directly in it, in order, and no others.
-- That failure's output is just its own parts, in the order above. A signature occurs in it exactly
-  if it occurs within one of those parts.
+- That failure's output is just its own messages, texts, `system-out` and `system-err`, in the order
+  given above. A signature occurs in it exactly if it occurs within one of those parts.
 - Each of those failures has its own report's path, and no two of them can share a line. So a line
   names no report twice, so long as each report is read once.
-- No file can make the XML reader panic, and it gives no element to two parents.
+- No file can crash the XML reader, and it never puts one element directly in two others.
 
 Only tested: that the XML is decoded rightly and refused if it's malformed, the failures' names and
 which number each gets, finding the reports and reading each once, when the run stops, and that
@@ -199,13 +200,14 @@ reports get the same labels and groups as files with the same outputs.
 - The text that `draft` saves begins with the file's text at that moment, unchanged. It reads back
   as the old entries, in their order, followed only by additions, and it has every addition.
 - Making that text fails only if the old one is malformed, or another ticket has the signature.
-- `draft` registers just the entries of a draft that passed its checks. The program writes no file
-  but the known issues and the editor's temporary one.
-- No entry of such a draft occurs whole in the output of one of the group's failures, either as it
-  was typed or as it's saved (src/drafts.stet).
+- `draft` adds nothing unless the draft passed its checks.
+- No line that it adds occurs whole, byte for byte, in the output of one of the group's failures.
+  The same goes for the draft's entries as they were typed (src/drafts.stet).
+- The program writes no file but the known issues and the editor's temporary one.
 
-Only tested: that a sound draft is accepted, that a signature which another ticket has is refused,
-the suggestions, the editor, that a draft which isn't added is printed, and that the file survives a
-crash, a full disk or two drafts at once.
+That `draft` adds the lines you saved, all of them and no others, is only tested. So are that it
+opens the group you asked for, that a sound draft is accepted, that a signature which another ticket
+has is refused, the suggestions, the editor, that a draft which isn't added is printed, and that the
+file survives a crash, a full disk or two drafts at once.
 
 Checked on every draft: each new signature occurs in at least one of the group's failures.
