@@ -77,3 +77,69 @@ README.md or NOTES.md allows each of these. I saw each, and it could hurt a user
 8. **Should a report that's saved among the outputs be skipped?** After
    `triage label known logs > logs/report.txt`, the next run counts that file as a known failure,
    since it quotes the signatures.
+
+## 2027-01-07, at 72f45d0
+
+The code is as it was for the review above, so its bugs still stand. I looked elsewhere, and tried:
+- What `draft` suggests and shows, and real output and reports from Node's test runner.
+- Fifteen kinds of random number and address, each in 25 surroundings.
+- vim and ed on a terminal, with Ctrl-C and `:cq`. Drafts saved in Latin-1 or UTF-16, and known
+  issues that are a pipe, or whose link or folder is swapped during a draft.
+- 200 drafts killed at random moments. The known issues were always the old ones or the new ones.
+- File names that aren't UTF-8, folders 600 deep, a full standard output, and odd values of `TMPDIR`.
+- 50,000 files, 20,000 arguments, 50,000 signatures, 300,000 JUnit failures, and `draft` on 120 MB of
+  long lines or 100 MB of binary output. None of these took over 14 seconds.
+
+I saw no wrong label, panic or lost known issue.
+
+### Bugs
+
+**1. `draft` doesn't suggest a group's error if it's indented differently, and offers the runner's
+footer.** The known issues are `NET-1: no route`, and the outputs are:
+
+    printf 'Error: db is down\nTest run finished with failures\n' > logs/a
+    printf '    Error: db is down\nTest run finished with failures\n' > logs/b
+    printf 'Error: no route\nTest run finished with failures\n' > logs/c
+
+`label` groups a and b, and shows `Error: db is down` first. Both have that text word for word, so
+`draft` should suggest it, as it does without the indent. Its only suggestion was
+`Test run finished with failures`. Accepting that **took logs/c from NET-1**, and it will label any
+later failure that has the footer and no longer signature.
+
+Runners indent a test by its depth. With `node --test --test-reporter=tap`, take a top-level test and
+one inside `describe` that both throw `db is down`. They're grouped under `error: 'db is down'`, but
+the only suggestions were `# fail 1` and `TAP version 13`.
+
+With no footer, the draft wrongly says "There's no text to suggest." It says so too if one of the
+lines has trailing blanks, or if just one is in color.
+
+**2. Some IPv6 addresses are only partly masked when a port follows.** Node writes them so, without
+brackets:
+
+    connect ETIMEDOUT fd12:3456:789a:1b2c:3d4e:5f60:7a8b:9c0d:5432
+    connect ETIMEDOUT fd12:3456:789a:1b2c:3d4e:5f60:7a8b:9c:5432
+
+SPEC.md masks addresses and numbers, so these should be one group, as they are without the port.
+They were two, `connect ETIMEDOUT <n>` and `connect ETIMEDOUT fd<n>`. Of 200 such failures with
+random addresses in one network, 140 were in one group and 60 in the other. Addresses that begin
+with `2a05:` are parted too. These don't end in `::`, as those in the last review did.
+
+### For the owner to decide
+I saw each of these, and it could hurt a user, but it may be meant. The worst is first.
+
+1. **Should `draft` warn before it adds a signature that labels failures outside the group?** For the
+   group of `KeyError: 5` and `KeyError: 6`, it suggests `KeyError:`. Accepting that also labels
+   another group's `KeyError: 'user'`. That's listed only after the file is changed, and with no mark.
+2. **Should a suggestion hold the night's date?** For `ERROR 2027-01-07 03:00:01 db down`, and the
+   same at `03:10:22`, it's `ERROR 2027-01-07`. That fits any error of that night, and none after it.
+3. **Should a runner's stack frames make a group?** In a Node report, four tests with four different
+   errors became two groups of two, under lines such as
+   `at Test.start (node:internal/test_runner/test:<n>)`. None of the errors was shown.
+4. **Should a test that's both `skipped` and failed count?** Node reports a failing `todo` test that
+   way, and its run passes. `label --junit` lists the test as a failure, as README.md's rule says.
+5. **Should a number's width part failures?** `[ 9%] disk full` and `[10%] disk full` are two groups.
+   So are `wrote 512B` and `wrote 1048576B`, where the second is masked as a hash.
+6. **Should the draft's sample end a line at a lone CR, as grouping does?** After a progress bar of
+   100 steps and then `\rError: disk full`, "The end of" the output shows just the bar's first 200 bytes.
+7. **Should `TMPDIR` matter to `label`?** If it's the working folder, known issues that are a link from
+   there to a shared folder stop the run with "access is denied". NOTES.md says that only of /tmp.
