@@ -420,6 +420,20 @@ test "a draft is appended, and says which failures it labels" with scenarios {
   })
 }
 
+test "a draft suggests an error that's indented, padded or in color in just one failure"
+    with scenarios {
+  error =
+    each("    Error: db is down", "Error: db is down \t", "\u{1b}[31mError: db is down\u{1b}[0m")
+  with_editor("TICKET>DB-9", () => {
+    footer = "Test run finished with failures"
+    write_file("new/a", "Error: db is down\n{footer}\n")
+    write_file("new/b", "{error}\n{footer}\n")
+    write_file("new/c", "Error: no route\n{footer}\n")
+    expect run_command("draft known new").stdout
+      == "Added DB-9: Error: db is down\n  new/a\n  new/b\n\n3 failures: 3 known, 0 unmatched\n"
+  })
+}
+
 test "each of several additions lists just the failures that it now labels" with scenarios {
   with_editor("TICKET: the disk is full>IO-3: full\\nIO-5: 2: the", () => {
     expect run_command("draft known logs").stdout == """
