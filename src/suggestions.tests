@@ -51,3 +51,62 @@ test "every suggestion occurs in every output" (pairs: List<(Fragment, Fragment?
     expect first.contains(signature) and second.contains(signature)
   }
 }
+
+table Margin     | text: Str {
+  bare           | ""
+  spaces         | "    "
+  tab            | "\t"
+  color          | "\u{1b}[31m"
+  colored_spaces | " \u{1b}[1m\u{1b}[4m "
+}
+
+// One way to print a line. Grouping takes no notice of any of this.
+data Look { left: Margin, right: Margin, worker: u16 }
+
+fn Look.printed(self, line: Str) -> List<u8> {
+  concat([@left.text, line.replace("<n>", "{@worker}"), @right.text, "\n"])
+}
+
+test "what's around a line doesn't change its suggestion" (first: Look, others: List<Look>) {
+  line = each("Error: db is down", "<n> got status 503 from the db", "job <n> left /tmp/a behind")
+  looks = [first] + others
+  bare = looks.map(look => Look { ..look, left: :bare, right: :bare }.printed(line))
+  expected = suggestions_for(bare.map(output => output[..]))
+  outputs = looks.map(look => look.printed(line))
+  expect expected.size == 1 and suggestions_for(outputs.map(output => output[..])) == expected
+}
+
+const message = "the worker lost its lock"
+
+type Spot = Int where 0 <= it <= message.size
+type Spots = List<Spot> where it.size <= 3
+
+fn colored_message(spots: [Spot]) -> Text {
+  var line = "{message}"
+  for spot in reverse spots.sorted() { line.insert(spot, "\u{1b}[1;31m") }
+  line
+}
+
+test "the suggestion is the longest part of a message that every failure has, whatever its color" (
+  first: (Look, Spots),
+  second: (Look, Spots),
+  third: (Look, Spots),
+) {
+  outputs =
+    [first, second, third].map(((look, spots)) => look.printed("[<n>] {colored_message(spots)}"))
+  var longest = 0
+  for start in 0..message.size {
+    for end in start..=message.size {
+      part = message[start..end].trim()
+      if outputs.all(output => output.contains(part)) { longest = max(longest, part.size) }
+    }
+  }
+
+  expect suggestions_for(outputs.map(output => output[..])) is [best]
+    and best.size == longest
+    and outputs.all(output => output.contains(best))
+}
+
+test "color loses nothing if the failure prints the line again without it" (spots: Spots) {
+  expect suggestions_for(["{colored_message(spots)}\n{message}", message]) == [message]
+}
