@@ -1,5 +1,6 @@
 // Hides the parts of an output line that change from run to run, so that lines can be compared.
 import system
+import ./colors { Uncolored }
 
 part masking_rules
 
@@ -345,22 +346,58 @@ fn is_lasting(at: Int, versions: [List<Piece>]) -> Bool {
   }
 }
 
+// Returns the offsets at which the line had a color code, each with the position of its piece.
+fn color_offsets(line: Uncolored, trimmed_pieces: [Piece]) -> List<(Int, Int)> {
+  indent = line.bytes.size - line.bytes.trim_start().size
+  seams = line.seams.filter(seam => seam > indent)
+  var offsets = List<(Int, Int)>(), start = indent
+  for at, piece in trimmed_pieces {
+    while seams.get(offsets.size) is some(seam) and seam < start + piece.bytes.size {
+      offsets.push((at, seam - start))
+    }
+
+    start += piece.bytes.size
+  }
+
+  offsets
+}
+
+fn Piece.cut_at(self, offsets: [Int]) -> List<Piece> {
+  bounds = [0] + offsets.sorted() + [@bytes.size]
+  List.filled_by(bounds.size - 1, at => Piece { ..self, bytes: @bytes[bounds[at]..bounds[at + 1]] })
+}
+
 // Takes several failures' versions of one line. Returns the stretches that they all have word for
 // word, and that later runs are likely to print too. Each begins with words, which leaves out a
 // timestamp.
 pub fn lasting_stretches(alike: [[u8]]) -> List<List<u8>> {
   require not alike.is_empty()
 
-  versions = alike.map(line => pieces(line))
+  // The pieces only line up without what grouping ignores. But a signature doesn't match through
+  // color, so a stretch ends wherever any version had a code.
+  plain = alike.map(line => colors.remove(line))
+  versions = plain.map(line => pieces(line.bytes.trim()))
+  var cuts = List.filled(versions[0].size, List<Int>())
+  for index, line in plain {
+    for (at, offset) in color_offsets(line, versions[index]) {
+      if at < cuts.size { cuts[at].push(offset) }
+    }
+  }
+
   var stretches = List<List<u8>>(), is_open = false
   for at, piece in versions[0] {
     if not is_lasting(at, versions) {
       is_open = false
-    } else if is_open {
-      stretches[stretches.size - 1].extend(piece.bytes)
-    } else if piece.has_letters() {
-      stretches.push(piece.bytes)
-      is_open = true
+      continue
+    }
+
+    for index, part in piece.cut_at(cuts[at]) {
+      if is_open and index == 0 {
+        stretches[stretches.size - 1].extend(part.bytes)
+      } else {
+        is_open = part.has_letters()
+        if is_open { stretches.push(part.bytes) }
+      }
     }
   }
 
