@@ -128,6 +128,61 @@ test "failures with the same lines in another order are one group" with scenario
   })
 }
 
+// Writes the outputs as new/a, new/b and so on.
+fn write_outputs(outputs: [Str]) {
+  for at, output in outputs { write_file("new/{Char(u8(97 + at))}", "{output}\n") }
+}
+
+test "color inside a path or an address doesn't part failures" with scenarios {
+  with_tool(() => {
+    write_file("known", "")
+    write_outputs([
+      "cannot open \u{1b}[35m/tmp/\u{1b}[0m\u{1b}[95mkqzv.txt\u{1b}[0m",
+      "cannot open \u{1b}[35m/tmp/\u{1b}[0m\u{1b}[95mwmhr.txt\u{1b}[0m",
+      "cannot open /t\u{1b}[1mmp/zz\u{1b}[0m/y.txt",
+      "refused by \u{1b}[35m10.0.0.1\u{1b}[0m:5432",
+      "refused by 10.0.0.1:5432",
+    ])
+    expect_groups(
+      [(["cannot open <tmp>"], "a b c"), (["refused by <n>"], "d e")],
+      "5 failures: 0 known, 5 unmatched in 2 groups",
+    )
+  })
+}
+
+test "a code with colons, and the one that tput ends a color with, are color too" with scenarios {
+  with_tool(() => {
+    write_outputs([
+      "\u{1b}[31mdisk full\n\u{1b}(B\u{1b}[m",
+      "\u{1b}[31mlost the lock\n\u{1b}(B\u{1b}[m",
+      "\u{1b}[38:5:196mdisk full\u{1b}[m",
+      "\u{1b}[1mdisk\u{1b}(B\u{1b}[m full",
+      "call f(B) lost the lock",
+    ])
+    expect_groups(
+      [(["disk full"], "a c d"), (["lost the lock"], "b"), (["call f(B) lost the lock"], "e")],
+      "5 failures: 0 known, 5 unmatched in 3 groups",
+    )
+  })
+}
+
+test "a signature doesn't match through color, though a group does" with scenarios {
+  with_tool(() => {
+    write_file("known", "NET-1: refused by 10.0.0.1:5432\n")
+    write_outputs([
+      "refused by 10.0.0.1:5432",
+      "refused by \u{1b}[35m10.0.0.1\u{1b}[0m:5432",
+      "\u{1b}[38:5:196mrefused by 10.0.0.1:5432\u{1b}(B\u{1b}[m",
+      "refused by 10.0.0.2:80",
+    ])
+    expect_groups(
+      [(["refused by <n>"], "b d")],
+      "4 failures: 2 known, 2 unmatched in 1 group",
+      labeled: "NET-1: refused by 10.0.0.1:5432\n  new/a\n  new/c\n\n",
+    )
+  })
+}
+
 const refused = "dial tcp <n>: connect: connection refused"
 
 // Each of these tests prints the error, with an address of its own in place of the <n>. So do admin
@@ -814,6 +869,23 @@ test "a report's escapes and CDATA are decoded once, and its color codes are acc
 
         """,
     }
+  })
+}
+
+test "a test has one line if just one of its reports is in color" with scenarios {
+  with_tool(() => {
+    colored = "cannot open &#27;[35m/tmp/&#27;[0m&#27;[95mkqzv.txt&#27;(B&#27;[m"
+    plain = "cannot open /var/folders/zz/T/wmhr.txt"
+    write_file("out/linux.xml", "<testsuite>{failed_test("pay", colored)}</testsuite>")
+    write_file("out/mac.xml", "<testsuite>{failed_test("pay", plain)}</testsuite>")
+    expect run_command("label known out --junit").stdout == """
+      Group 1 (2 failures)
+        | cannot open <tmp>
+        pay (out/linux.xml, out/mac.xml)
+
+      2 failures: 0 known, 2 unmatched in 1 group
+
+      """
   })
 }
 
