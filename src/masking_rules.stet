@@ -123,13 +123,14 @@ spec fn is_temp_path(bytes: [u8]) -> Bool {
     }
 }
 
-// An escape sequence such as ESC [ 1 ; 31 m.
+// An escape sequence such as ESC [ 1 ; 31 m or ESC [ 38 : 5 : 196 m, or else ESC ( B.
 spec fn is_color(bytes: [u8]) -> Bool {
-  bytes.size >= 3
-    and bytes[0] == 0x1b
-    and bytes[1] == '['
-    and bytes[bytes.size - 1].is_letter()
-    and every at in 2..bytes.size - 1 { bytes[at].is_digit() or bytes[at] == ';' }
+  bytes == [0x1b, '(', 'B']
+    or (bytes.size >= 3
+      and bytes[0] == 0x1b
+      and bytes[1] == '['
+      and bytes[bytes.size - 1].is_letter()
+      and every at in 2..bytes.size - 1 { bytes[at].is_digit() or bytes[at] is ';' | ':' })
 }
 
 // What's hidden is what its kind says, and no digit is left showing.
@@ -153,6 +154,13 @@ spec fn shown(piece: Piece) -> [u8] {
 
 spec fn shows_a_letter(piece: Piece) -> Bool {
   piece.kind is :literal and any byte in piece.bytes { byte.is_letter() or byte >= 0x80 }
+}
+
+// Wherever a color code stands in a line, the line is masked as it is without it.
+pub proof fn color_changes_no_mask(line: [u8], plain: [u8], start: Int, end: Int) {
+  require 0 <= start <= end <= line.size and is_color(line[start..end])
+  require plain == line[..start] + line[end..]
+  claim mask(line) == mask(plain)
 }
 
 // A letter that's in no number or address, and isn't the n of <n>.

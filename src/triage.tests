@@ -88,3 +88,36 @@ test "two failures with the same error message are never both left alone" (
   alone = run([], failures).groups.filter(group => group.members.size == 1)
   expect Set.of(alone.map(group => night[group.members[0]].0)).size == alone.size
 }
+
+table Code | text: Str {
+  red      | "\u{1b}[1;31m"
+  reset    | "\u{1b}[m"
+  colons   | "\u{1b}[38:5:196m"
+  erase    | "\u{1b}[K"
+  charset  | "\u{1b}(B"
+}
+
+table Event | text: Str {
+  open      | "cannot open /tmp/kqzv.txt"
+  reopen    | "cannot open /tmp/wmhr.txt"
+  refused   | "refused by 10.0.0.1:5432"
+  route     | "no route to fe80::1c"
+  crash     | "  Error: bad 0x7f at deadbeef01"
+  quoted    | `"wrote /tmp/a\nKeyError"`
+  blank     | ""
+}
+
+type Events = List<Event> where it.size <= 3
+type Codes = List<(Code, u8)> where it.size <= 6
+
+// A code may go anywhere, even inside an earlier one.
+fn failure_with(events: [Event], codes: [(Code, u8)]) -> Failure {
+  var output = events.map(event => event.text).join("\n")
+  for (code, spot) in codes { output.insert(Int(spot) % (output.size + 1), code.text) }
+  Failure { name: "test", output: output.bytes }
+}
+
+test "color changes no group, and none of a group's lines" (night: List<(Events, Codes)>) {
+  expect run([], night.map(((events, codes)) => failure_with(events, codes)))
+    == run([], night.map(((events, _)) => failure_with(events, [])))
+}
