@@ -21,6 +21,7 @@
 14. A night gets the same labels and groups from JUnit reports as from files with the same outputs in the same order.
 15. A line names only reports in which its test failed, and none of them twice.
 16. Every suggestion occurs, exactly as written, in every failure of its group.
+17. Taking the color codes out of the unmatched failures changes no group and no line that's shown for it, so long as they stay unmatched.
 
 ## Other rules
 - A signature's length is counted in characters (Unicode code points), and not in bytes.
@@ -32,7 +33,7 @@
 - The known issues must exist and be UTF-8. One malformed line, or one output that can't be read, stops the run, so that no report is silently incomplete.
 - Folders are read with their subfolders. Hidden files and folders in them, and the known issues' own file, are skipped. A file that's reached by two paths counts once, but a link to a file is a failure of its own.
 - The run stops at a link in a folder of outputs if it leads to a folder or out of its own, and at a named link that leads from /tmp to somewhere else.
-- Output may be any bytes, and lines that differ in bytes that aren't UTF-8 are different. Color codes are ignored in grouping.
+- Output may be any bytes, and lines that differ in bytes that aren't UTF-8 are different. A color code is ESC `(B`, or ESC `[` with any digits, `;` and `:` and then a letter. It may stand anywhere, even inside another.
 - An address is a `0x` number, an IP or MAC address, a UUID or a hash of seven or more hexadecimal digits. Seven letters with no digit, as in "defaced", are a word. Numbers and addresses that are joined by one of `.,:+-/` get a single mask. A name that's also a valid IPv6 address, such as `e2e::add`, is masked.
 - A temporary path is one that goes through a folder named tmp or temp, /var/folders or /dev/shm. So `src/temp/parser.py` and a URL with `/temp/` are hidden, while GitHub's `_temp` and a `$TMPDIR` of another name aren't. It ends at a blank, a control character, a quote, a bracket or one of `,;:=|`. The `\n`, `\r` and `\t` of quoted text end it too, unless a single backslash comes before the temporary folder, as on Windows. The `\\n` of text that's quoted twice doesn't. Letters such as é or ж are only part of it between the temporary folder and the last slash, and Chinese, Japanese and punctuation outside ASCII never are, so that words which touch a path aren't hidden.
 - A line with no letters outside its masks is never shared, so a failure that printed nothing is a group of its own. Any character outside ASCII counts as a letter here.

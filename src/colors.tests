@@ -9,6 +9,7 @@ test "a code inside another goes with it" {
 }
 
 test "what only looks like a code is kept" {
-  line = each("[31m", "\u{1b}", "\u{1b}m", "\u{1b}[31", "\u{1b}[31 m", "\u{1b}]0;m")
+  line =
+    each("[31m", "\u{1b}", "\u{1b}m", "\u{1b}[31", "\u{1b}[31 m", "\u{1b}]0;m", "f(B)", "\u{1b}(C")
   expect remove(line).bytes == line.bytes
 }

@@ -8,10 +8,9 @@ table Kind  | mask: Str {
   literal   | ""
   number    | "<n>"  // Addresses too, since some can't be told from numbers.
   temp_path | "<tmp>"
-  color     | ""
 }
 
-// A stretch of a line, as it was printed.
+// A stretch of a line, as it was printed but for its color.
 data Piece { kind: Kind, bytes: [u8] }
 
 const line_ends = ascii_set("\r\n")
@@ -22,7 +21,6 @@ const value_joiners = ascii_set(".,:+-/")
 const delimiters = "\"'`()[]\{}<>,;:=|"
 const path_ends = ascii_set_where(c => c <= ' ' or delimiters.bytes.has(c))
 const path_bytes = ascii_set_where(c => not path_ends.has(c))
-const color_parameters = ascii_set("0123456789;")
 
 const uuid_shape = "xxxxxxxx-xxxx-xxxx-xxxx-xxxxxxxxxxxx"
 const mac_shape = "xx:xx:xx:xx:xx:xx"
@@ -75,14 +73,6 @@ fn path_end(rest: [u8], from: Int, has_escapes: Bool, allows_letters: Bool) -> I
 }
 
 // Each function below returns the size of what it looks for, if `rest` begins with that.
-
-fn color_size(rest: [u8]) -> Int? {
-  claim if result is some(size) { 0 < size <= rest.size and is_color(rest[..size]) }
-
-  if not rest.starts_with("\u{1b}[") { return none }
-  end = rest.skip(2, color_parameters)
-  if rest.get(end) is some(final) and final.is_letter() { end + 1 } else { none }
-}
 
 // Chinese and Japanese put no blank between a path and the words around it. So a path begins and
 // ends with ASCII, and only the folders below the temporary one may have letters such as é or ж.
@@ -215,7 +205,6 @@ fn hidden_piece(rest: [u8], previous: u8) -> Piece? {
     rest.size == 0 or not rest[0].is_digit()
   }
 
-  if color_size(rest) is some(size) { return Piece { kind: :color, bytes: rest[..size] } }
   if not path_bytes.has(previous) and temp_path_size(rest, previous == '\n') is some(size) {
     return Piece { kind: :temp_path, bytes: rest[..size] }
   }
@@ -250,7 +239,7 @@ fn pieces(line: [u8]) -> List<Piece> {
 
     at += piece.bytes.size
     literal_start = at
-    previous = if piece.kind is :color { ' ' } else { line[at - 1] }
+    previous = line[at - 1]
     found.push(piece)
   }
 
@@ -265,8 +254,11 @@ fn Piece.has_letters(self) -> Bool {
   @kind is :literal and @bytes.any(byte => byte.is_letter() or byte >= 0x80)
 }
 
+// Color goes first, since a code may stand inside a number or a path.
+fn mask(line: [u8]) -> Text? { mask_plain(colors.remove(line).bytes) }
+
 // Returns none for a line that says nothing once it's masked, such as "=====" or "12:00:01".
-fn mask(line: [u8]) -> Text? {
+fn mask_plain(line: [u8]) -> Text? {
   claim (result is not none) == any piece in pieces(line) { shows_a_letter(piece) }
 
   // Each hidden piece becomes its mask, and all the other bytes are kept, in their order.
@@ -342,7 +334,7 @@ fn is_lasting(at: Int, versions: [List<Piece>]) -> Bool {
   match piece.kind {
     :literal => is_shared
     :number => is_shared and versions.size > 1
-    :temp_path | :color => false
+    :temp_path => false
   }
 }
 

@@ -123,23 +123,12 @@ spec fn is_temp_path(bytes: [u8]) -> Bool {
     }
 }
 
-// An escape sequence such as ESC [ 1 ; 31 m or ESC [ 38 : 5 : 196 m, or else ESC ( B.
-spec fn is_color(bytes: [u8]) -> Bool {
-  bytes == [0x1b, '(', 'B']
-    or (bytes.size >= 3
-      and bytes[0] == 0x1b
-      and bytes[1] == '['
-      and bytes[bytes.size - 1].is_letter()
-      and every at in 2..bytes.size - 1 { bytes[at].is_digit() or bytes[at] is ';' | ':' })
-}
-
 // What's hidden is what its kind says, and no digit is left showing.
 spec fn is_rightly_cut(piece: Piece) -> Bool {
   match piece.kind {
     :literal => not has_digit(piece.bytes)
     :number => are_values(piece.bytes)
     :temp_path => is_temp_path(piece.bytes)
-    :color => is_color(piece.bytes)
   }
 }
 
@@ -148,7 +137,6 @@ spec fn shown(piece: Piece) -> [u8] {
     :literal => piece.bytes
     :number => "<n>".bytes
     :temp_path => "<tmp>".bytes
-    :color => []
   }
 }
 
@@ -158,9 +146,11 @@ spec fn shows_a_letter(piece: Piece) -> Bool {
 
 // Wherever a color code stands in a line, the line is masked as it is without it.
 pub proof fn color_changes_no_mask(line: [u8], plain: [u8], start: Int, end: Int) {
-  require 0 <= start <= end <= line.size and is_color(line[start..end])
+  require 0 <= start <= end <= line.size and colors.is_color(line[start..end])
   require plain == line[..start] + line[end..]
   claim mask(line) == mask(plain)
+
+  colors.a_code_is_dropped(line[..start], line[start..end], line[end..])
 }
 
 // A letter that's in no number or address, and isn't the n of <n>.
@@ -182,6 +172,8 @@ pub proof fn different_words_are_not_masked_alike(line: [u8], other: [u8]) {
     telling_letters(line) == telling_letters(other)
   }
 
+  colors.plain_text_is_kept(line)
+  colors.plain_text_is_kept(other)
   pieces_keep_letters(pieces(line))
   pieces_keep_letters(pieces(other))
 

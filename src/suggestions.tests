@@ -57,7 +57,7 @@ table Margin     | text: Str {
   spaces         | "    "
   tab            | "\t"
   color          | "\u{1b}[31m"
-  colored_spaces | " \u{1b}[1m\u{1b}[4m "
+  colored_spaces | " \u{1b}[38:5:196m\u{1b}(B "
 }
 
 // One way to print a line. Grouping takes no notice of any of this.

@@ -4,7 +4,7 @@ import itertools
 import os
 import subprocess
 
-fragments = ["\\", "\\n", "/", "/tmp/", "é", "1", "a", ":", "-", "\x1b[m"]
+fragments = ["\\", "\\n", "/", "/tmp/", "é", "1", "a", ":", "-", "\x1b[m", "\x1b["]
 open("known", "w").close()
 for pair in itertools.product(fragments, repeat=2):
     unit = "".join(pair)
