@@ -40,8 +40,8 @@ pub fn error_weight(line: Str) -> Int {
 
 // A group that formed around chatter doesn't show that its failures' error message is boilerplate.
 // A bare "error:" gets no such benefit, since runners sign off with "error: test failed".
-fn counts_as_cause(anchor: Str, line: Str) -> Bool {
-  is_message(anchor) or not is_message(line) or line.lower_ascii().starts_with("error:")
+fn counts_as_cause(is_anchor_a_message: Bool, line: Str) -> Bool {
+  is_anchor_a_message or not is_message(line) or line.lower_ascii().starts_with("error:")
 }
 
 // A good anchor is in many waiting failures, and is missing from many other failures. The latter is
@@ -99,12 +99,13 @@ pub fn choose(samples: [Sample]) -> Map<Text, Int> {
 
     rank = ranks.size
     ranks[best.line] = rank
+    is_anchor_a_message = is_message(best.line)  // Just once, since the line may be very long.
     for member in uses[best.line].holders.filter(holder => is_waiting[holder]) {
       is_waiting[member] = false
       for line in samples[member].lines {
         edit use = uses[line]
         use.waiting -= 1
-        if counts_as_cause(best.line, line) { use.evidence.add(:anchor(rank)) }
+        if counts_as_cause(is_anchor_a_message, line) { use.evidence.add(:anchor(rank)) }
       }
     }
   }
