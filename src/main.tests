@@ -183,6 +183,58 @@ test "a signature doesn't match through color, though a group does" with scenari
   })
 }
 
+test "networks whose addresses end in :: are one group" with scenarios {
+  with_tool(() => {
+    write_file("known", "")
+    write_outputs([
+      "no route to 2001:db8:a::/48",
+      "no route to 2001:db8:b::/48",
+      "no route to fe80::",
+      "no route to fd00::",
+      "lost [fd00::]:80 again",
+      "lost [fd00::1]:443 again",
+    ])
+    expect_groups(
+      [(["no route to <n>"], "a b c d"), (["lost [<n>]:<n> again"], "e f")],
+      "6 failures: 0 known, 6 unmatched in 2 groups",
+    )
+  })
+}
+
+test "addresses with a port and no brackets are one group" with scenarios {
+  with_tool(() => {
+    write_outputs([
+      "connect ETIMEDOUT fd12:3456:789a:1b2c:3d4e:5f60:7a8b:9c0d:5432",
+      "connect ETIMEDOUT fd12:3456:789a:1b2c:3d4e:5f60:7a8b:9c:5432",
+      "connect ETIMEDOUT 2a05:d014:9da:8c10:306e:3e07:a16f:a552:5432",
+      "connect ETIMEDOUT 2a05:d014:9da:8c10:306e:3e07:a16f:52:50051",
+      "connect ETIMEDOUT 10.0.0.1:80",
+    ])
+    expect_groups(
+      [(["connect ETIMEDOUT <n>"], "a b c d e")],
+      "5 failures: 0 known, 5 unmatched in 1 group",
+    )
+  })
+}
+
+test "names with :: in them aren't addresses" with scenarios {
+  with_tool(() => {
+    write_outputs([
+      "e2e::login hung", "b2::upload hung", "c2::upload hung", "in Face:: here", "in add:: here",
+    ])
+    expect_groups(
+      [
+        (["e<n>e::login hung"], "a"),
+        (["b<n>::upload hung"], "b"),
+        (["c<n>::upload hung"], "c"),
+        (["in Face:: here"], "d"),
+        (["in add:: here"], "e"),
+      ],
+      "5 failures: 0 known, 5 unmatched in 5 groups",
+    )
+  })
+}
+
 const refused = "dial tcp <n>: connect: connection refused"
 
 // Each of these tests prints the error, with an address of its own in place of the <n>. So do admin
