@@ -35,6 +35,7 @@
 - The run stops at a link in a folder of outputs if it leads to a folder or out of its own, and at a named link that leads from /tmp to somewhere else.
 - Output may be any bytes, and lines that differ in bytes that aren't UTF-8 are different. A color code is ESC `(B`, or ESC `[` with any digits, `;` and `:` and then a letter. It may stand anywhere, even inside another.
 - An address is a `0x` number, an IP or MAC address, a UUID or a hash of seven or more hexadecimal digits. Seven letters with no digit, as in "defaced", are a word. Numbers and addresses that are joined by one of `.,:+-/` get a single mask. A name that's also a valid IPv6 address, such as `e2e::add`, is masked.
+- An IPv6 address may end in `::`, or have a port and no brackets. One word and `::` are a name if a letter or one of `_{<([~*$` follows, as in `e2e::_setup`. So is an address with no digit and no port, such as `Face::` or `dead:beef::`, unless all its 32 places are written.
 - A temporary path is one that goes through a folder named tmp or temp, /var/folders or /dev/shm. So `src/temp/parser.py` and a URL with `/temp/` are hidden, while GitHub's `_temp` and a `$TMPDIR` of another name aren't. It ends at a blank, a control character, a quote, a bracket or one of `,;:=|`. The `\n`, `\r` and `\t` of quoted text end it too, unless a single backslash comes before the temporary folder, as on Windows. The `\\n` of text that's quoted twice doesn't. Letters such as é or ж are only part of it between the temporary folder and the last slash, and Chinese, Japanese and punctuation outside ASCII never are, so that words which touch a path aren't hidden.
 - A line with no letters outside its masks is never shared, so a failure that printed nothing is a group of its own. Any character outside ASCII counts as a letter here.
 - A report shows at most three of a group's shared lines, each cut at 200 bytes, with control characters and bytes that aren't UTF-8 replaced. Those are replaced in file names too, so two names may look alike.

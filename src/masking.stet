@@ -1,5 +1,6 @@
 // Hides the parts of an output line that change from run to run, so that lines can be compared.
 import system
+import unicode
 import ./colors { Uncolored }
 
 part masking_rules
@@ -25,8 +26,9 @@ const path_bytes = ascii_set_where(c => not path_ends.has(c))
 const uuid_shape = "xxxxxxxx-xxxx-xxxx-xxxx-xxxxxxxxxxxx"
 const mac_shape = "xx:xx:xx:xx:xx:xx"
 const windows_mac_shape = "xx-xx-xx-xx-xx-xx"
+const full_ipv6_shape = "xxxx:xxxx:xxxx:xxxx:xxxx:xxxx:xxxx:xxxx"
 const min_hash_size = 7  // Git's short hashes are this long.
-const max_ipv6_size = 39
+const max_ipv6_run = 64  // Enough for an address, its port and the start of a word after that.
 const max_ipv6_part_size = 4
 const temp_folders: List<Text> = ["/tmp/", "/temp/", "/var/folders/", "/dev/shm/"]
 const windows_temp_folders: List<Text> = [`\tmp\`, `\temp\`, `\tmp/`, `\temp/`]
@@ -72,6 +74,33 @@ fn path_end(rest: [u8], from: Int, has_escapes: Bool, allows_letters: Bool) -> I
   end
 }
 
+// After ::, these go on with a name, as in `e2e::_setup`, `e2e::{closure}` or `b2::<T>`.
+fn continues_a_name(rest: [u8]) -> Bool {
+  rest.decode_char(0) is some((c, _))
+    and (c is '_' | '{' | '<' | '(' | '[' | '~' | '*' | '$' or unicode.is_letter(c))
+}
+
+// Takes the hexadecimal digits and colons that `rest` begins with, and returns how many of them
+// could be an address and its port.
+fn ipv6_end(rest: [u8], run: [u8]) -> Int? {
+  proved require run.size <= rest.size
+  claim if result is some(end) { 0 <= end <= run.size }
+
+  last_colon = try run.find_last(':')
+  if is_in_word(rest, run.size) {
+    // A word may follow a port, as in "::1:80:failed".
+    return if is_in(run, last_colon - 1, digits) { last_colon } else { none }
+  }
+
+  // A network ends in its only ::, and any other colon at the end is punctuation.
+  if run.find_bytes("::") == run.size - 2 {
+    is_one_word = not run[..run.size - 2].trim_chars(":").has(':')
+    return if is_one_word and continues_a_name(rest[run.size..]) { none } else { run.size }
+  }
+
+  if last_colon == run.size - 1 { last_colon } else { run.size }
+}
+
 // Each function below returns the size of what it looks for, if `rest` begins with that.
 
 // Chinese and Japanese put no blank between a path and the words around it. So a path begins and
@@ -107,20 +136,46 @@ fn shape_size(rest: [u8], shape: Str) -> Int? {
   if is_in_word(rest, shape.size) { none } else { shape.size }
 }
 
-fn ipv6_size(rest: [u8]) -> Int? {
-  claim if result is some(size) { 0 < size <= rest.size and is_ipv6(rest[..size]) }
+// The rest of an IPv4 address after its first number, such as ".0.0.1".
+fn dotted_size(rest: [u8]) -> Int? {
+  claim if result is some(size) { 0 < size <= rest.size and is_dotted(rest[..size]) }
 
-  run = rest[..rest.first_items(max_ipv6_size).skip(0, hex_and_colons)]
-  if is_in_word(rest, run.size) or not run.any(byte => byte.is_digit()) { return none }
-  address = run.strip_suffix(":") else run
-  if not address.contains("::") and address.count(byte => byte == ':') != 7 { return none }
+  var end = 0
+  for dots in 0..3 {
+    invariant dots <= end <= rest.size and rest[..end].count(byte => byte == '.') == dots
+
+    if rest.get(end) != '.' or not is_in(rest, end + 1, digits) { return none }
+    end = rest.skip(end + 1, digits)
+  }
+
+  end
+}
+
+fn ipv6_size(rest: [u8]) -> Int? {
+  claim if result is some(size) {
+    0 < size <= rest.size and (is_ipv6(rest[..size]) or is_dotted_ipv6(rest[..size]))
+  }
+
+  run = rest[..rest.first_items(max_ipv6_run).skip(0, hex_and_colons)]
+  address = run[..try ipv6_end(rest, run)]
+  if not address.any(byte => byte.is_digit()) { return none }
 
   // A longer part is a word, as in "12::added", unless it's a port.
   for part in address.split(':') {
     if part.size > max_ipv6_part_size and not part.all(byte => byte.is_digit()) { return none }
   }
 
-  address.size
+  colons = address.count(byte => byte == ':')
+  if colons == 7 or address.contains("::") { return address.size }
+
+  // Otherwise a port follows eight parts, or an IPv4 address follows six.
+  last_part = address[(try address.find_last(':')) + 1..]
+  if address.starts_with(":") or not last_part.all(byte => byte.is_digit()) { return none }
+  match colons {
+    8 => address.size
+    6 => address.size + try dotted_size(rest[address.size..])
+    else => none
+  }
 }
 
 fn pointer_size(rest: [u8]) -> Int? {
@@ -185,11 +240,13 @@ fn values_size(rest: [u8], is_word_start: Bool) -> Int? {
 fn address_size(rest: [u8]) -> Int? {
   claim if result is some(size) { 0 < size <= rest.size and is_address(rest[..size]) }
 
+  // An IPv6 address may begin like a MAC address. One that's written in full needs no clear end.
   pointer_size(rest)
     else shape_size(rest, uuid_shape)
+    else ipv6_size(rest)
+    else shape_size(rest, full_ipv6_shape)
     else shape_size(rest, mac_shape)
     else shape_size(rest, windows_mac_shape)
-    else ipv6_size(rest)
     else hash_size(rest)
 }
 

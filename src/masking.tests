@@ -231,6 +231,7 @@ test "a name isn't taken for an address, however it goes on after its ::" {
     "\{closure}",
     "<T>",
     "(anon)",
+    "[linux]",
     "~Cart",
     "*",
     "$x",

@@ -47,11 +47,42 @@ spec fn is_mac(bytes: [u8]) -> Bool {
   }
 }
 
-spec fn is_ipv6(bytes: [u8]) -> Bool {
+spec fn is_full_ipv6(bytes: [u8]) -> Bool {
+  bytes.size == 39 and every at in 0..39 {
+    if at is 4 | 9 | 14 | 19 | 24 | 29 | 34 { bytes[at] == ':' } else { is_hex(bytes[at]) }
+  }
+}
+
+spec fn are_ipv6_parts(bytes: [u8]) -> Bool {
   has_digit(bytes)
-    and (bytes.contains("::") or bytes.count(byte => byte == ':') == 7)
     and (every byte in bytes { is_hex(byte) or byte == ':' })
     and every part in bytes.parts(':') { part.size <= 4 or is_all_digits(part) }
+}
+
+// There are this many parts, and then one more that's a number.
+spec fn has_number_after(count: Int, bytes: [u8]) -> Bool {
+  bytes.count(byte => byte == ':') == count
+    and bytes.find_last(':') is some(colon)
+    and is_all_digits(bytes[colon + 1..])
+}
+
+// It may end in a port.
+spec fn is_ipv6(bytes: [u8]) -> Bool {
+  are_ipv6_parts(bytes)
+    and (bytes.contains("::")
+      or bytes.count(byte => byte == ':') == 7
+      or has_number_after(8, bytes))
+}
+
+spec fn is_dotted(bytes: [u8]) -> Bool {
+  bytes.count(byte => byte == '.') == 3 and every byte in bytes { byte.is_digit() or byte == '.' }
+}
+
+// Six parts and an IPv4 address, as in 0:0:0:0:0:ffff:10.0.0.1.
+spec fn is_dotted_ipv6(bytes: [u8]) -> Bool {
+  any dot in 0..bytes.size {
+    are_ipv6_parts(bytes[..dot]) and has_number_after(6, bytes[..dot]) and is_dotted(bytes[dot..])
+  }
 }
 
 spec fn is_hash(bytes: [u8]) -> Bool {
@@ -60,7 +91,13 @@ spec fn is_hash(bytes: [u8]) -> Bool {
 }
 
 spec fn is_address(bytes: [u8]) -> Bool {
-  is_pointer(bytes) or is_uuid(bytes) or is_mac(bytes) or is_ipv6(bytes) or is_hash(bytes)
+  is_pointer(bytes)
+    or is_uuid(bytes)
+    or is_mac(bytes)
+    or is_ipv6(bytes)
+    or is_full_ipv6(bytes)
+    or is_dotted_ipv6(bytes)
+    or is_hash(bytes)
 }
 
 spec fn is_value(bytes: [u8]) -> Bool { is_number(bytes) or is_address(bytes) }
