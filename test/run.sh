@@ -31,6 +31,11 @@ echo refused > linked/a
 ln -s a linked/b
 "$PROGRAM" label known linked > out
 grep -qx '2 failures: 2 known, 0 unmatched' out
+
+# That link counts once, if its folder is named in two ways.
+"$PROGRAM" label known linked ./linked > out
+printf 'NET-1: refused\n  linked/a\n  linked/b\n\n2 failures: 2 known, 0 unmatched\n' | diff - out
+
 for target in ../logs/a missing; do
   ln -sf "$target" linked/b
   code=0
