@@ -2,7 +2,6 @@
 
 ## Open questions about the spec
 - Should a test that fails for different reasons on different platforms still get just one line? That would list a failure under another's signature or group, against rule 8, so it gets a line under each.
-- Without `--junit`, should a link that's reached by two paths, as in `logs ./logs`, count once? It counts twice, and was left so because answers without `--junit` had to stay as they were.
 
 ## Rules that must always hold
 1. The signature that a failure is labeled with occurs in its output, and a failure in which any signature occurs gets a label.
@@ -31,7 +30,7 @@
 - A byte-order mark at the start of any line of the known issues or a draft is ignored.
 - A line that begins with `#` is a comment, unless a digit follows, as in `#1234: out of memory`.
 - The known issues must exist and be UTF-8. One malformed line, or one output that can't be read, stops the run, so that no report is silently incomplete.
-- Folders are read with their subfolders. Hidden files and folders in them, and the known issues' own file, are skipped. A file that's reached by two paths counts once, but a link to a file is a failure of its own.
+- Folders are read with their subfolders. Hidden files and folders in them, and the known issues' own file, are skipped. A file that's reached by two paths counts once. A link to a file is a failure of its own, and counts once too. But if the link itself has a hard link, as after `cp -al`, naming it in another way counts it again, since it can't be told from its twin.
 - The run stops at a link in a folder of outputs if it leads to a folder or out of its own, and at a named link that leads from /tmp to somewhere else.
 - Output may be any bytes, and lines that differ in bytes that aren't UTF-8 are different. A color code is ESC `(B`, or ESC `[` with any digits, `;` and `:` and then a letter. It may stand anywhere, even inside another.
 - An address is a `0x` number, an IP or MAC address, a UUID or a hash of seven or more hexadecimal digits. Seven letters with no digit, as in "defaced", are a word. Numbers and addresses that are joined by one of `.,:+-/` get a single mask. A name that's also a valid IPv6 address, such as `e2e::add`, is masked.

@@ -63,20 +63,28 @@ fn is_hidden(name: Str) -> Bool { name.starts_with(".") or name.contains("/.") }
 
 fn is_folder(path: Path) -> Bool { io.stat(path)?.kind == :folder }
 
+// `place` is the path below its folder's real one. If the file was named, it's the path as given,
+// since the folder that it's in may not be looked at.
+data Found { path: Path, place: Text }
+
 // Returns the files in a folder and below it, in order of name, or the path itself if it's a file.
-fn files_at(path: Path) -> List<Path> {
-  if not is_folder(path) { return [path] }
+fn files_at(path: Path) -> List<Found> {
+  if not is_folder(path) { return [Found { path, place: path.display() }] }
+  folder = io.real_path(path)
   io
     .walk(path, enter: below => not is_hidden(below))
     .filter(entry => entry.stat.kind is :file | :link and not is_hidden(entry.name))
-    .map(entry => entry.path)
+    .map(entry => Found { path: entry.path, place: "{folder}/{entry.name}" })
 }
 
 // Returns the same text however the path is spelled. A link to a file is a failure of its own,
 // since a store may keep one copy of several tests' equal outputs.
-fn identity(path: Path) -> Text {
-  is_plain_file = file_details.metadata(path, follow: false)?.kind == :file
-  if is_plain_file { io.real_path(path) } else { path.display() }
+fn identity(file: Found) -> Text {
+  details = file_details.metadata(file.path, follow: false) else return file.place
+  if details.kind == :file { return io.real_path(file.path) }
+
+  // `cp -al` gives a link's inode to another link.
+  if details.links == 1 { "{details.device}:{details.inode}" } else { file.place }
 }
 
 // Reads a failure from each file, and names it by its path. The known issues may be kept in the
@@ -84,10 +92,13 @@ fn identity(path: Path) -> Text {
 fn read_outputs(outputs: [cli.File], known: Path) -> List<Failure> {
   var failures = List<Failure>(), seen = Set<Text>()
   for output in outputs {
-    for path in files_at(output.path()) {
-      key = identity(path)
-      if seen.has(key) or io.is_same_file(path, known) { continue }
-      seen.add(key)
+    for file in files_at(output.path()) {
+      path = file.path
+
+      // A link that has a twin is known only by its spelling when it's named.
+      keys = [identity(file), path.display()]
+      if keys.any(key => seen.has(key)) or io.is_same_file(path, known) { continue }
+      seen.extend(keys)
       failures.push(Failure { name: path.display(), output: io.read(path) })
     }
   }
@@ -140,12 +151,12 @@ fn may_be_report(path: Path, known: Path) -> Bool {
 
 // A link is a report of its own, but only one, however its path is spelled. Its inode alone won't
 // do, since `cp -al` gives that to a link in another folder, which may lead to another report.
-fn report_identity(path: Path) -> Text {
-  link = file_details.metadata(path, follow: false) else return identity(path)
-  if link.kind != :link { return identity(path) }
+fn report_identity(file: Found) -> Text {
+  link = file_details.metadata(file.path, follow: false) else return identity(file)
+  if link.kind != :link { return identity(file) }
 
   // A descriptor such as /dev/fd/3 may lead to nothing that has a path.
-  target = io.real_path(path) catch io.Error { reason: :missing, .. } { return identity(path) }
+  target = io.real_path(file.path) catch io.Error { reason: :missing, .. } { return identity(file) }
   "{link.device}:{link.inode} -> {target}"
 }
 
@@ -156,11 +167,11 @@ fn read_reports(outputs: [cli.File], known: Path) -> List<Failure> {
     named = output.path()
     is_searched = is_folder(named)
     var has_report = false
-    for path in files_at(named) {
-      if is_searched and not may_be_report(path, known) { continue }
-      key = report_identity(path)
+    for file in files_at(named) {
+      if is_searched and not may_be_report(file.path, known) { continue }
+      key = report_identity(file)
       if not reports.has(key) {
-        failures.append(read_report(path) else continue)
+        failures.append(read_report(file.path) else continue)
         reports.add(key)
       }
 

@@ -14,10 +14,10 @@ printf 'lost the lock\n' > logs/d
 "$PROGRAM" label known logs > out
 grep -qx '4 failures: 1 known, 3 unmatched in 2 groups' out
 
-# A named pipe is one failure's output.
+# A named pipe is one failure's output, even if it's named twice.
 mkfifo pipe
 echo refused > pipe &
-"$PROGRAM" label known pipe > out
+timeout 20 "$PROGRAM" label known pipe ./pipe > out
 wait
 grep -qx '1 failure: 1 known, 0 unmatched' out
 
