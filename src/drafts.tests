@@ -37,6 +37,11 @@ test "a large group's template lists only its first failures" {
   expect template(1, first_group(failures), failures).contains("#   t9\n#   and 2 more\n")
 }
 
+test "the count of those that aren't listed has its comma" {
+  failures = List.filled(1010, Failure { name: "t", output: "boom".bytes })
+  expect template(1, first_group(failures), failures).contains("#   and 1,000 more\n")
+}
+
 test "a draft may add several signatures, or none, and they may cover part of the group" {
   expect read_lines("# nothing\n").is_empty()
   expect read_lines("A-1: is full\nB-2: only in a") == ["A-1: is full", "B-2: only in a"]

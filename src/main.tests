@@ -1032,6 +1032,25 @@ test "a draft works on a report's groups" with scenarios {
   })
 }
 
+test "every count has its commas, and a group's number has none" with scenarios {
+  with_editor("TICKET>IO-3", () => {
+    // A failure that printed nothing is a group of its own.
+    tests = failed_test("known", "refused").repeat(1000) + failed_test("silent", "").repeat(1001)
+    write_file("a.xml", "<testsuite>{tests}</testsuite>")
+    expect run_command("label known a.xml --junit").stdout.ends_with("""
+      Group 1001 (1 failure)
+        silent (a.xml) #1001
+
+      2,001 failures: 1,000 known, 1,001 unmatched in 1,001 groups
+
+      """)
+
+    write_file("b.xml", "<testsuite>{failed_test("new", "disk full")}</testsuite>")
+    expect run_command("draft known b.xml a.xml --junit").stdout
+      .ends_with("\n2,002 failures: 1,001 known, 1,001 unmatched in 1,001 groups\n")
+  })
+}
+
 test "a draft names each report's failure on a line of its own" with scenarios {
   // The editor fails at first, so that its draft is kept.
   with_editor("TICKET>QUIT", () => {

@@ -30,5 +30,5 @@ for report_count, test_count in [(3, 50_000), (5_000, 4)]:
         "  | <n>: disk is full",
         *lines[1::2],
         "",
-        f"{2 * half:,} failures: {half} known, {half} unmatched in 1 group",
+        f"{2 * half:,} failures: {half:,} known, {half:,} unmatched in 1 group",
     ]
