@@ -37,6 +37,7 @@
 - An IPv6 address may end in `::`, or have a port and no brackets. One word and `::` are a name if a letter or one of `_{<([~*$` follows, as in `e2e::_setup`. So is an address with no digit and no port, such as `Face::` or `dead:beef::`, unless all its 32 places are written.
 - A temporary path is one that goes through a folder named tmp or temp, /var/folders or /dev/shm. So `src/temp/parser.py` and a URL with `/temp/` are hidden, while GitHub's `_temp` and a `$TMPDIR` of another name aren't. It ends at a blank, a control character, a quote, a bracket or one of `,;:=|`. The `\n`, `\r` and `\t` of quoted text end it too, unless a single backslash comes before the temporary folder, as on Windows. The `\\n` of text that's quoted twice doesn't. Letters such as é or ж are only part of it between the temporary folder and the last slash, and Chinese, Japanese and punctuation outside ASCII never are, so that words which touch a path aren't hidden.
 - A line with no letters outside its masks is never shared, so a failure that printed nothing is a group of its own. Any character outside ASCII counts as a letter here.
+- Counts have commas between their thousands. A group's own number and a ` #2` have none.
 - A report shows at most three of a group's shared lines, each cut at 200 bytes, with control characters and bytes that aren't UTF-8 replaced. Those are replaced in file names too, so two names may look alike.
 - A suggestion is text that every failure in the group has in a shared line, however it's indented or padded. It stops where one of them has a color code, unless that failure also prints it without.
 - A draft may add several signatures. `TICKET` can't be a ticket's name, and one signature can't be given to two tickets. If the same mistake is saved twice, the draft is given up.

@@ -52,7 +52,10 @@ pub fn template(number: Int, group: Group, failures: [Failure]) -> Text {
   members = group.members.map(member => failures[member])
   var text = comment(report.group_title(number, group))
   for member in members.first_items(max_names) { text += comment("  {report.full_name(member)}") }
-  if members.size > max_names { text += comment("  and {members.size - max_names} more") }
+  if members.size > max_names {
+    text += comment("  and {(members.size - max_names).with_commas()} more")
+  }
+
   text += """
     #
     # Replace {placeholder} with the ticket's name, and edit the signature. It's searched for exactly

@@ -89,8 +89,8 @@ fn section_lines(
 fn summary(triage: Triage) -> Text {
   total = triage.labels.size
   unmatched = triage.labels.count(label => label is none)
-  counts =
-    "{total.with_noun("failure", "failures")}: {total - unmatched} known, {unmatched} unmatched"
+  counts = "{total.with_noun("failure", "failures")}: {(total - unmatched).with_commas()} known, "
+    + "{unmatched.with_commas()} unmatched"
   if unmatched == 0 {
     counts
   } else {
