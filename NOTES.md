@@ -1,7 +1,7 @@
 # Notes
 
 ## Open questions about the spec
-- Should a test that fails for different reasons on different platforms still get just one line? That would list a failure under another's signature or group, against rule 8, so it gets a line under each.
+None.
 
 ## Rules that must always hold
 1. The signature that a failure is labeled with occurs in its output, and a failure in which any signature occurs gets a label.

@@ -46,11 +46,12 @@ equally long ones, the one that's earliest in the file.
 terminal can miss, and the failure is then reported as unmatched. Have the tests print UTF-8 without
 color, or choose text that has no color code inside it.
 
-For grouping, numbers and addresses become `<n>` and temporary paths `<tmp>`. A group forms around a
-line that many unmatched failures have and the other failures lack, and error messages count for
-most. A line that has been seen under two different tickets or groups is boilerplate, like a test
-runner's banner, and forms no group. For an error message such as `KeyError: 'user'`, only groups
-that formed around another such message count. The groups get better as the known issues grow.
+For grouping, color codes and the blanks around a line are dropped. Then numbers and addresses
+become `<n>` and temporary paths `<tmp>`. A group forms around a line that many unmatched failures
+have and the other failures lack, and error messages count for most. A line that has been seen under
+two different tickets or groups is boilerplate, like a test runner's banner, and forms no group. For
+an error message such as `KeyError: 'user'`, only groups that formed around another such message
+count. The groups get better as the known issues grow.
 
 An outage's error can look like boilerplate, so there's one exception. If more than half of all the
 unmatched failures are left alone in their groups and have one masked line, and no labeled failure
@@ -60,6 +61,10 @@ chosen as for any other group. The other groups stay as they are.
 Output can't always tell an outage from a banner. So a banner alone can group unrelated failures,
 and an outage can still be split over several groups, which one drafted signature then labels
 together.
+
+**If several platforms print equal output, one outage can become a group for each test.** Each test's
+failures then share a line of their own, such as its name. To see the outage as one group, label one
+platform's output by itself.
 
 ## Reading JUnit reports
 
@@ -116,6 +121,9 @@ Replace `TICKET` with the ticket's name, say `OPS-3`, and save. The line is appe
 
     5 failures: 4 known, 1 unmatched in 1 group
 
+Each suggestion is text that every failure in the group has, word for word. Indents and color around
+it don't matter, but it stops at a color code inside it.
+
 A signature that occurs in none of the group's failures is refused, and the editor opens again. So
 is a line that occurs whole in one of them, like a pasted `KeyError: 'user'`. Put the ticket's name
 in front, as in `BUG-4: KeyError: 'user'`, or `NET-12: NET-12: no route` if the output itself names
@@ -156,17 +164,20 @@ Only tested: which lines groups form around, and so which failures with differen
 together; that choosing those lines can't crash; that the search can't run out of stack; and that a
 run ends, and how soon.
 
-**Masking.** Proved, against a separate description in src/masking_rules.stet:
+**Masking.** Proved, against separate descriptions in src/masking_rules.stet and
+src/colors_rules.stet:
 - A masked line is a printed line with only numbers, addresses, temporary paths, color codes and
   the blanks around it hidden. Every other byte is kept, in order, and no digit is left. These are
   known by their shape alone (NOTES.md), so text that has the same shape is hidden too.
+- A line with a color code anywhere in it is masked just as it is without that code.
 - Every printed line that still has a letter once it's masked is among its output's masked lines.
 - Two lines that are masked alike have the same letters, in the same order. This leaves out lines
   with a slash, a backslash or an escape code, and the letters that a number or its mask can have:
   a to f, A to F, x, X, T and n.
 
-It isn't proved that every address, temporary path and color code is hidden, and some are missed
-(REVIEWS.md). The usual forms are tested, and so is that an address isn't found inside a word.
+It isn't proved that every address and temporary path is hidden, and some are missed (NOTES.md). The
+usual forms are tested, and so is that an address isn't found inside a word. That color changes no
+group, and none of the lines shown for one, is tested on whole nights.
 
 **The report.** Proved (src/sections.stet, src/report.stet and `label` in src/main.stet):
 - When `label` succeeds, it has printed the report on what it read, and nothing else. It writes no
@@ -207,7 +218,8 @@ reports get the same labels and groups as files with the same outputs.
 
 That `draft` adds the lines you saved, all of them and no others, is only tested. So are that it
 opens the group you asked for, that a sound draft is accepted, that a signature which another ticket
-has is refused, the suggestions, the editor, that a draft which isn't added is printed, and that the
-file survives a crash, a full disk or two drafts at once.
+has is refused, which text is suggested, the editor, that a draft which isn't added is printed, and
+that the file survives a crash, a full disk or two drafts at once.
 
-Checked on every draft: each new signature occurs in at least one of the group's failures.
+Checked on every draft: each suggestion occurs, exactly as written, in all of the group's failures,
+and each new signature occurs in at least one of them.

@@ -1,5 +1,8 @@
 # Reviews
 
+The five bugs below have been fixed. The owner has settled the questions as the program answered
+them, except that a link which is reached by two paths now counts once.
+
 ## 2027-01-07, at 7e34d7b
 
 I tried the built program on:
