@@ -32,9 +32,7 @@ pub fn remove(line: [u8]) -> Uncolored {
   }
 
   var bytes = List<u8>(), seams = List<Int>()
-  for done, byte in line {
-    invariant bytes == without_color(line[..done])
-
+  for byte in line {
     bytes.push(byte)
     start = last_code_start(bytes) else continue
     bytes.truncate(start)

@@ -211,6 +211,8 @@ pub proof fn different_words_are_not_masked_alike(line: [u8], other: [u8]) {
 
   colors.plain_text_is_kept(line)
   colors.plain_text_is_kept(other)
+
+  // Neither line loses a telling letter to a mask.
   pieces_keep_letters(pieces(line))
   pieces_keep_letters(pieces(other))
 
