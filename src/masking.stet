@@ -311,18 +311,21 @@ fn Piece.has_letters(self) -> Bool {
   @kind is :literal and @bytes.any(byte => byte.is_letter() or byte >= 0x80)
 }
 
-// Color goes first, since a code may stand inside a number or a path.
-fn mask(line: [u8]) -> Text? { mask_plain(colors.remove(line).bytes) }
-
 // Returns none for a line that says nothing once it's masked, such as "=====" or "12:00:01".
-fn mask_plain(line: [u8]) -> Text? {
-  claim (result is not none) == any piece in pieces(line) { shows_a_letter(piece) }
+fn mask(line: [u8]) -> Text? {
+  spec plain = colors.remove(line).bytes
+  claim (result is not none) == any piece in pieces(plain) { shows_a_letter(piece) }
 
   // Each hidden piece becomes its mask, and all the other bytes are kept, in their order.
   claim if result is some(text) {
-    system.unescaped_name(text) == pieces(line).flat_map(piece => shown(piece)).trim()
+    system.unescaped_name(text) == pieces(plain).flat_map(piece => shown(piece)).trim()
   }
 
+  // Color goes first, since a code may stand inside a number or a path.
+  mask_plain(colors.remove(line).bytes)
+}
+
+fn mask_plain(line: [u8]) -> Text? {
   parts = pieces(line)
   if not parts.any(piece => piece.has_letters()) { return none }
   var masked = List<u8>()
