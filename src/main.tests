@@ -371,6 +371,13 @@ table Registered | signature: Str {
 type Night = List<List<Printed>> where 1 <= it.size <= 8
 type Issues = List<Registered> where it.size <= 3
 
+fn write_issues(issues: [Registered]) {
+  write_file(
+    "known",
+    List.filled_by(issues.size, at => "T-{at}: {issues[at].signature}\n").join(""),
+  )
+}
+
 fn output_of(lines: [Printed]) -> Text { lines.map(line => line.text).join("\n") }
 
 fn masked_set(lines: [Printed]) -> Set<Text> {
@@ -413,10 +420,7 @@ test "the report has each failure once, under its own signature or group" (
   night: Night,
 ) with scenarios {
   with_tool(() => {
-    write_file(
-      "known",
-      List.filled_by(issues.size, at => "T-{at}: {issues[at].signature}\n").join(""),
-    )
+    write_issues(issues)
     for index, lines in night { write_file("night/{index}", output_of(lines)) }
     result = run_command("label known night")
     expect result.exit_code == 0 and result.stderr == ""
@@ -832,6 +836,22 @@ test "whatever fails, the known issues are the old ones or the new ones" with sc
   })
 }
 
+fn class_attribute(class: Str) -> Text {
+  if class.is_empty() { "" } else { " classname='{class}'" }
+}
+
+fn failed_test(name: Str, message: Str, class: Str = "") -> Text {
+  "<testcase{class_attribute(class)} name='{name}'><failure message='{message}'/></testcase>"
+}
+
+fn passed_test(name: Str, class: Str = "") -> Text {
+  "<testcase{class_attribute(class)} name='{name}'/>"
+}
+
+fn write_report(path: Str, tests: [Text]) {
+  write_file(path, "<testsuite name='night'>\n{tests.join("\n")}\n</testsuite>")
+}
+
 const nightly_report = """
   <?xml version="1.0" encoding="UTF-8"?>
   <testsuites>
@@ -928,8 +948,8 @@ test "a test has one line if just one of its reports is in color" with scenarios
   with_tool(() => {
     colored = "cannot open &#27;[35m/tmp/&#27;[0m&#27;[95mkqzv.txt&#27;(B&#27;[m"
     plain = "cannot open /var/folders/zz/T/wmhr.txt"
-    write_file("out/linux.xml", "<testsuite>{failed_test("pay", colored)}</testsuite>")
-    write_file("out/mac.xml", "<testsuite>{failed_test("pay", plain)}</testsuite>")
+    write_report("out/linux.xml", [failed_test("pay", colored)])
+    write_report("out/mac.xml", [failed_test("pay", plain)])
     expect run_command("label known out --junit").stdout == """
       Group 1 (2 failures)
         | cannot open <tmp>
@@ -1035,8 +1055,8 @@ test "a draft works on a report's groups" with scenarios {
 test "every count has its commas, and a group's number has none" with scenarios {
   with_editor("TICKET>IO-3", () => {
     // A failure that printed nothing is a group of its own.
-    tests = failed_test("known", "refused").repeat(1000) + failed_test("silent", "").repeat(1001)
-    write_file("a.xml", "<testsuite>{tests}</testsuite>")
+    silent = List.filled(1001, failed_test("silent", ""))
+    write_report("a.xml", List.filled(1000, failed_test("known", "refused")) + silent)
     expect run_command("label known a.xml --junit").stdout.ends_with("""
       Group 1001 (1 failure)
         silent (a.xml) #1001
@@ -1045,7 +1065,7 @@ test "every count has its commas, and a group's number has none" with scenarios 
 
       """)
 
-    write_file("b.xml", "<testsuite>{failed_test("new", "disk full")}</testsuite>")
+    write_report("b.xml", [failed_test("new", "disk full")])
     expect run_command("draft known b.xml a.xml --junit").stdout
       .ends_with("\n2,002 failures: 1,001 known, 1,001 unmatched in 1,001 groups\n")
   })
@@ -1054,8 +1074,10 @@ test "every count has its commas, and a group's number has none" with scenarios 
 test "a draft names each report's failure on a line of its own" with scenarios {
   // The editor fails at first, so that its draft is kept.
   with_editor("TICKET>QUIT", () => {
-    twice = "<testcase name='pay'><error>no cart</error></testcase>".repeat(2)
-    for path in ["a.xml", "b.xml"] { write_file(path, "<testsuite>{twice}</testsuite>") }
+    for path in ["a.xml", "b.xml"] {
+      write_report(path, List.filled(2, failed_test("pay", "no cart")))
+    }
+
     names = ["pay (a.xml)", "pay (a.xml) #2", "pay (b.xml)", "pay (b.xml) #2"]
     stderr = run_command("draft known a.xml b.xml --junit").stderr
     (_, some(file)) = stderr.trim().cut_text("the draft is in ") else panic("{stderr}")
@@ -1102,10 +1124,7 @@ test "a night gets the same labels and groups from a report as from files" (
   night: Night,
 ) with scenarios {
   with_tool(() => {
-    write_file(
-      "known",
-      List.filled_by(issues.size, at => "T-{at}: {issues[at].signature}\n").join(""),
-    )
+    write_issues(issues)
     var tests = ""
     for index, lines in night {
       write_file("night/{index}", output_of(lines))
@@ -1272,33 +1291,18 @@ test "a report that's cut anywhere isn't taken for a whole one, or for other XML
 test "a test that fails in several reports has one line, whatever each printed" with scenarios {
   with_tool(() => {
     write_file("known", "NET-12: Connection refused\n")
-    write_file(
-      "out/linux.xml",
-      """
-        <testsuite name="night">
-          <testcase classname="login" name="test_admin"/>
-          <testcase classname="login" name="test_guest"><failure message="10.0.0.4:80: Connection refused"/></testcase>
-        </testsuite>
-        """,
-    )
-    write_file(
-      "out/mac.xml",
-      """
-        <testsuite name="night">
-          <testcase classname="login" name="test_admin"><failure message="Connection refused"/></testcase>
-          <testcase classname="login" name="test_guest"><failure message="10.0.0.9:80: Connection refused after 3 tries"/></testcase>
-        </testsuite>
-        """,
-    )
-    write_file(
-      "out/windows.xml",
-      """
-        <testsuite name="night">
-          <testcase classname="login" name="test_guest"><failure message="Connection refused"/></testcase>
-          <testcase classname="login" name="test_admin"/>
-        </testsuite>
-        """,
-    )
+    write_report("out/linux.xml", [
+      passed_test("test_admin", class: "login"),
+      failed_test("test_guest", "10.0.0.4:80: Connection refused", class: "login"),
+    ])
+    write_report("out/mac.xml", [
+      failed_test("test_admin", "Connection refused", class: "login"),
+      failed_test("test_guest", "10.0.0.9:80: Connection refused after 3 tries", class: "login"),
+    ])
+    write_report("out/windows.xml", [
+      failed_test("test_guest", "Connection refused", class: "login"),
+      passed_test("test_admin", class: "login"),
+    ])
 
     expect run_command("label known out --junit") == CommandResult {
       stdout: """
@@ -1316,25 +1320,15 @@ test "a test that fails in several reports has one line, whatever each printed" 
 test "unmatched failures share lines in the order that's read, and are all counted" with scenarios {
   with_tool(() => {
     write_file("known", "NET-12: Connection refused\n")
-    write_file(
-      "linux.xml",
-      """
-        <testsuite name="night">
-          <testcase classname="billing" name="total"><failure message="OSError: disk 1 is full"/></testcase>
-          <testcase classname="cart" name="tax"><failure message="OSError: disk 2 is full"/></testcase>
-          <testcase classname="render" name="pdf"><failure message="worker crashed"/></testcase>
-        </testsuite>
-        """,
-    )
-    write_file(
-      "win.xml",
-      """
-        <testsuite name="night">
-          <testcase classname="render" name="pdf"><failure message="worker crashed"/></testcase>
-          <testcase classname="cart" name="tax"><failure message="OSError: disk 7 is full"/></testcase>
-        </testsuite>
-        """,
-    )
+    write_report("linux.xml", [
+      failed_test("total", "OSError: disk 1 is full", class: "billing"),
+      failed_test("tax", "OSError: disk 2 is full", class: "cart"),
+      failed_test("pdf", "worker crashed", class: "render"),
+    ])
+    write_report("win.xml", [
+      failed_test("pdf", "worker crashed", class: "render"),
+      failed_test("tax", "OSError: disk 7 is full", class: "cart"),
+    ])
 
     expect run_command("label known win.xml linux.xml --junit") == CommandResult {
       stdout: """
@@ -1357,33 +1351,12 @@ test "unmatched failures share lines in the order that's read, and are all count
 test "a second failure with one name goes with the other reports' second" with scenarios {
   with_tool(() => {
     write_file("known", "NET-12: Connection refused\n")
-    write_file(
-      "out/a.xml",
-      """
-        <testsuite name="night">
-          <testcase classname="cart" name="pay"><failure message="Connection refused"/></testcase>
-          <testcase classname="cart" name="pay"><failure message="Connection refused"/></testcase>
-        </testsuite>
-        """,
-    )
-    write_file(
-      "out/b.xml",
-      """
-        <testsuite name="night">
-          <testcase classname="cart" name="pay"><failure message="Connection refused"/></testcase>
-          <testcase classname="cart" name="pay"><failure message="Connection refused"/></testcase>
-          <testcase classname="cart" name="pay"><failure message="Connection refused"/></testcase>
-        </testsuite>
-        """,
-    )
-    write_file(
-      "out/c.xml",
-      """
-        <testsuite name="night">
-          <testcase classname="cart" name="pay"><failure message="Connection refused"/></testcase>
-        </testsuite>
-        """,
-    )
+    for (path, count) in [("out/a.xml", 2), ("out/b.xml", 3), ("out/c.xml", 1)] {
+      write_report(
+        path,
+        List.filled(count, failed_test("pay", "Connection refused", class: "cart")),
+      )
+    }
 
     expect run_command("label known out --junit") == CommandResult {
       stdout: """
@@ -1402,28 +1375,18 @@ test "a second failure with one name goes with the other reports' second" with s
 test "a bracket or a #2 in a name or a path is just text" with scenarios {
   with_tool(() => {
     write_file("known", "NET-12: Connection refused\n")
-    write_file(
-      "out/a (arm).xml",
-      """
-        <testsuite name="night">
-          <testcase classname="sum" name="adds (1, 2)"><failure message="Connection refused"/></testcase>
-          <testcase classname="cart" name="loads"><failure message="Connection refused"/></testcase>
-          <testcase name="issue #2"><failure message="Connection refused"/></testcase>
-        </testsuite>
-        """,
-    )
-    write_file(
-      "out/b.xml",
-      """
-        <testsuite name="night">
-          <testcase classname="sum" name="adds (1, 3)"><failure message="Connection refused"/></testcase>
-          <testcase classname="shop" name="loads"><failure message="Connection refused"/></testcase>
-          <testcase classname="sum" name="adds (1, 2)"><failure message="Connection refused"/></testcase>
-          <testcase name="issue"><failure message="Connection refused"/></testcase>
-          <testcase name="issue"><failure message="Connection refused"/></testcase>
-        </testsuite>
-        """,
-    )
+    write_report("out/a (arm).xml", [
+      failed_test("adds (1, 2)", "Connection refused", class: "sum"),
+      failed_test("loads", "Connection refused", class: "cart"),
+      failed_test("issue #2", "Connection refused"),
+    ])
+    write_report("out/b.xml", [
+      failed_test("adds (1, 3)", "Connection refused", class: "sum"),
+      failed_test("loads", "Connection refused", class: "shop"),
+      failed_test("adds (1, 2)", "Connection refused", class: "sum"),
+      failed_test("issue", "Connection refused"),
+      failed_test("issue", "Connection refused"),
+    ])
 
     expect run_command("label known out --junit") == CommandResult {
       stdout: """
@@ -1446,22 +1409,8 @@ test "a bracket or a #2 in a name or a path is just text" with scenarios {
 test "a suite that fails in several reports has one line, with each report once" with scenarios {
   with_tool(() => {
     write_file("known", "NET-12: Connection refused\n")
-    write_file(
-      "out/linux/r.xml",
-      """
-        <testsuite name="smoke">
-          <error message="setup: Connection refused"/>
-        </testsuite>
-        """,
-    )
-    write_file(
-      "out/mac/r.xml",
-      """
-        <testsuite name="smoke">
-          <error message="setup: Connection refused"/>
-        </testsuite>
-        """,
-    )
+    suite = "<testsuite name='smoke'><error message='setup: Connection refused'/></testsuite>"
+    for path in ["out/linux/r.xml", "out/mac/r.xml"] { write_file(path, suite) }
 
     expect run_command("label known out/mac/r.xml out --junit") == CommandResult {
       stdout: """
@@ -1494,16 +1443,10 @@ test "without --junit, files with names like a test's keep their own lines" with
   })
 }
 
-fn failed_test(name: Str, message: Str) -> Text {
-  "<testcase name='{name}'><failure message='{message}'/></testcase>"
-}
-
 test "a test that fails for different reasons has a line under each" with scenarios {
   with_tool(() => {
     messages = ["refused", "no route", "disk full", "refused", "lost the lock", "disk full"]
-    for at, message in messages {
-      write_file("out/{at}.xml", "<testsuite>{failed_test("pay", message)}</testsuite>")
-    }
+    for at, message in messages { write_report("out/{at}.xml", [failed_test("pay", message)]) }
 
     expect run_command("label known out --junit").stdout == """
       NET-1: refused
@@ -1528,8 +1471,8 @@ test "a test that fails for different reasons has a line under each" with scenar
 
 test "tests whose names only look alike keep their own lines" with scenarios {
   with_tool(() => {
-    write_file("a.xml", "<testsuite>{failed_test("pay&#9;now", "refused")}</testsuite>")
-    write_file("b.xml", "<testsuite>{failed_test("pay now", "refused")}</testsuite>")
+    write_report("a.xml", [failed_test("pay&#9;now", "refused")])
+    write_report("b.xml", [failed_test("pay now", "refused")])
     expect run_command("label known a.xml b.xml --junit").stdout.lines()[1..3]
       == ["  pay now (a.xml)", "  pay now (b.xml)"]
   })
@@ -1547,7 +1490,8 @@ type Platforms = List<Platform> where 1 <= it.size <= 4
 // A failure, and the " #2" or the like that its line ends with.
 data Listed { title: Text, report: Text, suffix: Text }
 
-// The ticket's rule, for the failures under one heading.
+// Takes the failures under one heading. Those with the same title and suffix share a line, which
+// stands where the first of them would, and has their reports in the order they were read.
 fn shared_lines_of(listed: [Listed]) -> List<Text> {
   var lines = List<Text>()
   for failure in listed {
@@ -1564,10 +1508,7 @@ test "several reports are labeled as files are, but with each test's lines joine
   platforms: Platforms,
 ) with scenarios {
   with_tool(() => {
-    write_file(
-      "known",
-      List.filled_by(issues.size, at => "T-{at}: {issues[at].signature}\n").join(""),
-    )
+    write_issues(issues)
     write_file("night/.keep", "")
     var listed = List<Listed>(), reports = ""
 
@@ -1576,7 +1517,7 @@ test "several reports are labeled as files are, but with each test's lines joine
       report = "{number}.xml"
       reports += " {report}"
       tests = failed.map(((tested, printed)) => failed_test(tested.title, printed.text))
-      write_file(report, "<testsuite><testcase name='pay'/>{tests.join("")}</testsuite>")
+      write_report(report, [passed_test("pay")] + tests)
       for at, (tested, printed) in failed {
         earlier = failed[..at].count(((other, _)) => other == tested)
         suffix = if earlier == 0 { "" } else { " #{earlier + 1}" }
