@@ -1,25 +1,33 @@
 // These tests run the real main on a simulated machine.
-import io
 import scan
-import system
 import server/scenarios {
   CommandResult, check_all_or_nothing, check_concurrent, read_file, run_command, write_file,
 }
 import ./junit
+import ./scenes/fake_editor { Turn }
 import ./xml
 
 const known_file = "# Known issues\nNET-1: refused\nDB-2: connection refused\nNET-1: no route\n"
 
-fn with_tool(scene: fn()) {
+// Each failure in logs/ has a signature. In jobs/ only c has, a and b are group 1, and d is
+// group 2. EDITOR is set only if the engineer has some turns to take.
+fn with_tool(turns: [Turn] = [], scene: fn()) {
   scenarios.run(
     main,
     autostart: false,
+    settings: if turns.is_empty() { [] } else { ["EDITOR=edit"] },
     files: [
       ("known", known_file),
+      ("/tmp/.keep", ""),
       ("logs/db", "db: connection refused\n"),
       ("logs/net/ping", "no route to host\n"),
       ("logs/net/ssh", "key refused\n"),
+      ("jobs/a", "job 1: the disk is full\n"),
+      ("jobs/b", "job 2: the disk is full\n"),
+      ("jobs/c", "job 3: the disk is full\nwrite refused\n"),
+      ("jobs/d", "lost the lock\n"),
     ],
+    other_programs: _ => fake_editor.run(turns),
     scene,
   )
 }
@@ -473,54 +481,14 @@ test "output can't drive the terminal or flood it" with scenarios {
   })
 }
 
-// Stands in for the shell that starts the editor. Each line of the file "edits" is `old>new`. It
-// makes the first replacement that applies, and fails if that leaves QUIT in the draft. A file
-// "meanwhile" replaces the known issues, as if someone else had saved them.
-fn fake_editor() -> u8 {
-  {
-    path: Path = "{Env.get("APP_FILE") else panic("the shell is given the draft")}"
-    text = io.read_text(path)
-    if io.exists("meanwhile") { io.rename("meanwhile", "known") }
-    for line in io.read_text("edits").lines() {
-      (from, some(to)) = line.cut('>') else panic("an edit has two sides")
-      if not text.contains(from) { continue }
-      io.save(path, text.replace(from, to.replace(`\n`, "\n")))
-      return if to == "QUIT" { 1 } else { 0 }
-    }
-
-    0
-  } catch _ {
-    1
-  }
-}
-
-fn with_editor(edits: Str, scene: fn()) {
-  scenarios.run(
-    main,
-    autostart: false,
-    settings: ["EDITOR=edit"],
-    files: [
-      ("known", known_file),
-      ("edits", edits),
-      ("/tmp/.keep", ""),
-      ("logs/a", "job 1: the disk is full\n"),
-      ("logs/b", "job 2: the disk is full\n"),
-      ("logs/c", "job 3: the disk is full\nwrite refused\n"),
-      ("logs/d", "lost the lock\n"),
-    ],
-    other_programs: _ => fake_editor(),
-    scene,
-  )
-}
-
 test "a draft is appended, and says which failures it labels" with scenarios {
-  with_editor("TICKET>IO-3", () => {
-    expect run_command("draft known logs") == CommandResult {
+  with_tool([:replace("TICKET", "IO-3")], () => {
+    expect run_command("draft known jobs") == CommandResult {
       stdout: """
         Added IO-3: the disk is full
-          logs/a
-          logs/b
-          logs/c (was NET-1)
+          jobs/a
+          jobs/b
+          jobs/c (was NET-1)
 
         4 failures: 3 known, 1 unmatched in 1 group
 
@@ -535,7 +503,7 @@ test "a draft suggests an error that's indented, padded or in color in just one 
     with scenarios {
   error =
     each("    Error: db is down", "Error: db is down \t", "\u{1b}[31mError: db is down\u{1b}[0m")
-  with_editor("TICKET>DB-9", () => {
+  with_tool([:replace("TICKET", "DB-9")], () => {
     footer = "Test run finished with failures"
     write_file("new/a", "Error: db is down\n{footer}\n")
     write_file("new/b", "{error}\n{footer}\n")
@@ -546,13 +514,13 @@ test "a draft suggests an error that's indented, padded or in color in just one 
 }
 
 test "each of several additions lists just the failures that it now labels" with scenarios {
-  with_editor("TICKET: the disk is full>IO-3: full\\nIO-5: 2: the", () => {
-    expect run_command("draft known logs").stdout == """
+  with_tool([:replace("TICKET: the disk is full", "IO-3: full\nIO-5: 2: the")], () => {
+    expect run_command("draft known jobs").stdout == """
       Added IO-3: full
-        logs/a
+        jobs/a
 
       Added IO-5: 2: the
-        logs/b
+        jobs/b
 
       4 failures: 3 known, 1 unmatched in 1 group
 
@@ -561,25 +529,25 @@ test "each of several additions lists just the failures that it now labels" with
 }
 
 test "a draft doesn't change a last line that has no line end" with scenarios {
-  with_editor("TICKET>IO-4", () => {
+  with_tool([:replace("TICKET", "IO-4")], () => {
     write_file("known", "NET-1: refused")
-    expect run_command("draft known logs/d").exit_code == 0
+    expect run_command("draft known jobs/d").exit_code == 0
     expect read_file("known") == "NET-1: refused\nIO-4: lost the lock\n"
   })
 }
 
 test "a draft is added to what someone else saved while the editor was open" with scenarios {
-  with_editor("TICKET>IO-4", () => {
+  with_tool([:replace("TICKET", "IO-4")], () => {
     write_file("meanwhile", "NEW-1: other")
-    expect run_command("draft known logs/d").exit_code == 0
+    expect run_command("draft known jobs/d").exit_code == 0
     expect read_file("known") == "NEW-1: other\nIO-4: lost the lock\n"
   })
 }
 
 test "a draft doesn't take credit for a failure that a newer, longer signature has" with scenarios {
-  with_editor("TICKET: lost the>IO-4:", () => {
+  with_tool([:replace("TICKET: lost the", "IO-4:")], () => {
     write_file("meanwhile", "NEW-1: lost the")
-    expect run_command("draft known logs/d").stdout
+    expect run_command("draft known jobs/d").stdout
       == "Added IO-4: lock\n\n1 failure: 1 known, 0 unmatched\n"
   })
 }
@@ -595,14 +563,14 @@ table Rival | line: Str {
 
 test "a draft reports what label then does, whatever was saved meanwhile" (rivals: List<Rival>)
     with scenarios {
-  with_editor("TICKET>IO-3", () => {
+  with_tool([:replace("TICKET", "IO-3")], () => {
     write_file("meanwhile", rivals.map(rival => rival.line).join("\n"))
-    drafted = run_command("draft known logs").stdout.split_text("\n\n").list()
-    labeled = run_command("label known logs").stdout.split_text("\n\n").list()
-    section = labeled.first_where(block => block.starts_with("IO-3: ")) else panic("logs/c has it")
+    drafted = run_command("draft known jobs").stdout.split_text("\n\n").list()
+    labeled = run_command("label known jobs").stdout.split_text("\n\n").list()
+    section = labeled.first_where(block => block.starts_with("IO-3: ")) else panic("jobs/c has it")
     expect drafted.size == 2 and drafted.last() == labeled.last()
     expect drafted[0].replace(" (was NEW-1)", "") == "Added {section}"
-    expect drafted[0].contains("logs/c (was NEW-1)")
+    expect drafted[0].contains("jobs/c (was NEW-1)")
       == (rivals.has(:shorter) and not rivals.has(:same))
   })
 }
@@ -616,58 +584,58 @@ table Spoiled | contents: [u8]       | exit_code: Int | message: Str {
 test "a file that can no longer be added to is left alone, and the draft is printed"
     with scenarios {
   case = each(Spoiled.all)
-  with_editor("TICKET>IO-4", () => {
+  with_tool([:replace("TICKET", "IO-4")], () => {
     write_file("meanwhile", case.contents)
-    expect run_command("draft known logs/d")
+    expect run_command("draft known jobs/d")
       == refusal(case.exit_code, "drafted: IO-4: lost the lock\ntriage: {case.message}")
     expect scenarios.read_file_bytes("known") == case.contents
   })
 }
 
 test "another group can be chosen, if it exists" with scenarios {
-  with_editor("TICKET>IO-4", () => {
-    expect run_command("draft known logs -g 3") == refusal(2, "there's no group 3: found 2 groups")
-    expect run_command("draft known logs -g 0").exit_code == 2
-    expect run_command("draft known logs --group 2").exit_code == 0
+  with_tool([:replace("TICKET", "IO-4")], () => {
+    expect run_command("draft known jobs -g 3") == refusal(2, "there's no group 3: found 2 groups")
+    expect run_command("draft known jobs -g 0").exit_code == 2
+    expect run_command("draft known jobs --group 2").exit_code == 0
     expect read_file("known") == "{known_file}IO-4: lost the lock\n"
   })
 }
 
 test "a draft with a mistake is opened again" with scenarios {
-  with_editor("lots>lost\nTICKET: lost>IO-4: lots", () => {
-    expect run_command("draft known logs/d").exit_code == 0
+  with_tool([:replace("TICKET: lost", "IO-4: lots"), :replace("lots", "lost")], () => {
+    expect run_command("draft known jobs/d").exit_code == 0
     expect read_file("known") == "{known_file}IO-4: lost the lock\n"
   })
 }
 
-table Failed      | edits: Str                | drafted: Str          | reason: Str {
-  unchanged       | ""                        | ""                    | "no signature was drafted"
-  commented_out   | "TICKET: >#"              | ""                    | "no signature was drafted"
-  unnamed         | "TICKET: lost>TICKET:"    | "TICKET: the lock"    | "replace TICKET with the ticket's name for: the lock"
-  not_an_entry    | "TICKET: lost>lost"       | "lost the lock"       | "expected TICKET: signature, but found: lost the lock"
-  never_occurring | "TICKET: lost>IO-4: lots" | "IO-4: lots the lock" | "no failure in the group has this text: lots the lock"
+table Failed      | turn: Turn                             | drafted: Str          | reason: Str {
+  unchanged       | :quit                                  | ""                    | "no signature was drafted"
+  commented_out   | :replace("TICKET: ", "#")              | ""                    | "no signature was drafted"
+  unnamed         | :replace("TICKET: lost", "TICKET:")    | "TICKET: the lock"    | "replace TICKET with the ticket's name for: the lock"
+  not_an_entry    | :replace("TICKET: lost", "lost")       | "lost the lock"       | "expected TICKET: signature, but found: lost the lock"
+  never_occurring | :replace("TICKET: lost", "IO-4: lots") | "IO-4: lots the lock" | "no failure in the group has this text: lots the lock"
 }
 
 test "a draft that's abandoned or never mended adds nothing" with scenarios {
   case = each(Failed.all)
-  with_editor(case.edits, () => {
+  with_tool([case.turn], () => {
     printed = if case.drafted.is_empty() { "" } else { "drafted: {case.drafted}\ntriage: " }
-    expect run_command("draft known logs/d")
+    expect run_command("draft known jobs/d")
       == refusal(1, "{printed}nothing was added: {case.reason}")
     expect read_file("known") == known_file
   })
 }
 
 test "a draft that's given up is printed, since there's no other copy" with scenarios {
-  with_editor("TICKET: lost>IO-3: lock\\nIO-4: lots", () => {
-    expect run_command("draft known logs/d").stderr
+  with_tool([:replace("TICKET: lost", "IO-3: lock\nIO-4: lots")], () => {
+    expect run_command("draft known jobs/d").stderr
       .starts_with("triage: drafted: IO-3: lock\ntriage: drafted: IO-4: lots the lock\n")
   })
 }
 
 test "an editor that fails adds nothing, and its draft is kept" with scenarios {
-  with_editor("TICKET>QUIT", () => {
-    result = run_command("draft known logs/d")
+  with_tool([:replace_and_crash("TICKET", "QUIT")], () => {
+    result = run_command("draft known jobs/d")
     expect result.exit_code == 1
     (_, some(file)) =
       result.stderr.trim().cut_text("the draft is in ") else panic("{result.stderr}")
@@ -676,7 +644,7 @@ test "an editor that fails adds nothing, and its draft is kept" with scenarios {
   })
 }
 
-// Lines that an engineer might save for logs/d.
+// Lines that an engineer might save for jobs/d.
 table Drafted  | line: Str {
   good         | "IO-4: lost"
   also_good    | "IO-5: the lock"
@@ -690,64 +658,21 @@ table Drafted  | line: Str {
 type Save = List<Drafted> where it.size <= 4
 type Saves = List<Save> where 1 <= it.size <= 4
 
-// Returns the draft without the first line that the complaint at its top is about.
-fn without_mistake(draft: Str) -> Text {
-  var lines = draft.lines().map(line => "{line}")
-  complaint = lines.remove(0)
-  mistake = lines.find_where(line => complaint.ends_with(": {line.cut_text(": ").1 else line}"))
-  if mistake is some(at) { _ = lines.remove(at) }
-  lines.join("\n")
-}
-
-// Each time it's opened, it saves the next file in saves/, and keeps a copy as "last". When there
-// are none left, it mends a mistake if there's a file "mend", and fails if there's one "crash".
-fn scripted_editor() -> u8 {
-  {
-    draft: Path = "{Env.get("APP_FILE") else panic("the shell is given the draft")}"
-    next = io.list_names("saves").first_where(name => name != ".keep")
-    if next is some(name) {
-      io.copy_file("saves/{name}", draft)
-      io.rename("saves/{name}", "last")
-    } else if io.exists("mend") {
-      io.save(draft, without_mistake(io.read_text(draft)))
-    }
-
-    if next is none and io.exists("crash") { 1 } else { 0 }
-  } catch e {
-    panic("the editor can use its files: {e}")
-  }
-}
-
-fn draft_text(lines: [Drafted]) -> Text { lines.map(drafted => "{drafted.line}\n").join("") }
-
-fn with_saves(saves: [List<Drafted>], scene: fn()) {
-  scenarios.run(
-    main,
-    autostart: false,
-    settings: ["EDITOR=edit"],
-    files: [
-      ("known", known_file),
-      ("saves/.keep", ""),
-      ("/tmp/.keep", ""),
-      ("logs/d", "lost the lock\n"),
-    ],
-    other_programs: _ => scripted_editor(),
-    () => {
-      for index, lines in saves { write_file("saves/{index}", draft_text(lines)) }
-      scene()
-    },
-  )
+// The engineer saves each of these drafts in turn, and then does `last`.
+fn saving(drafts: [List<Drafted>], take last: Turn = :quit) -> List<Turn> {
+  drafts.map(lines => Turn.save(lines.map(drafted => "{drafted.line}\n").join(""))) + [last]
 }
 
 test "a draft is opened again for another line with no ticket" with scenarios {
-  with_saves([[:unnamed, :also_unnamed], [:good, :also_unnamed], [:good, :also_good]], () => {
-    expect run_command("draft known logs/d").exit_code == 0
-  })
+  with_tool(
+    saving([[:unnamed, :also_unnamed], [:good, :also_unnamed], [:good, :also_good]]),
+    () => { expect run_command("draft known jobs/d").exit_code == 0 },
+  )
 }
 
 test "a draft is opened again if it gives one signature to two tickets" with scenarios {
-  with_saves([[:good, :rival], [:rival]], () => {
-    expect run_command("draft known logs/d").exit_code == 0
+  with_tool(saving([[:good, :rival], [:rival]]), () => {
+    expect run_command("draft known jobs/d").exit_code == 0
   })
 }
 
@@ -760,20 +685,17 @@ table Paste | output: Str              | line: Str          | mended: Str {
 test "a line that's pasted from the output isn't added until it has a ticket's name"
     with scenarios {
   case = each(Paste.all)
-  with_saves([], () => {
+  with_tool([:save(case.line), :quit, :save(case.line), :save(case.mended)], () => {
     write_file("known", "")
-    write_file("logs/d", "{case.output}\n")
-    write_file("saves/0", case.line)
-    expect run_command("draft known logs/d") == refusal(
+    write_file("jobs/d", "{case.output}\n")
+    expect run_command("draft known jobs/d") == refusal(
       1,
       "drafted: {case.line}\ntriage: nothing was added: "
         + "this is just a failure's output, so put a ticket's name in front of it: {case.line}",
     )
     expect read_file("known") == ""
 
-    write_file("saves/0", case.line)
-    write_file("saves/1", case.mended)
-    expect run_command("draft known logs/d").stdout.starts_with("Added {case.mended}\n  logs/d\n")
+    expect run_command("draft known jobs/d").stdout.starts_with("Added {case.mended}\n  jobs/d\n")
     expect read_file("known") == "{case.mended}\n"
   })
 }
@@ -789,9 +711,8 @@ test "a known issue is read as it stands, even if it's just a failure's output" 
 
 test "an engineer who mends each mistake that's named gets the rest added" (above: Save)
     with scenarios {
-  with_saves([Set.of(above + [Drafted.good]).keys()], () => {
-    write_file("mend", "")
-    expect run_command("draft known logs/d").exit_code == 0
+  with_tool(saving([Set.of(above + [Drafted.good]).keys()], :mend), () => {
+    expect run_command("draft known jobs/d").exit_code == 0
     expect read_file("known") is some(known) and known.contains(": lost\n")
   })
 }
@@ -800,11 +721,10 @@ test "however a draft ends, each line that was last saved is added or printed" (
   saves: Saves,
   crashes: Bool,
 ) with scenarios {
-  with_saves(saves, () => {
-    if crashes { write_file("crash", "") }
-    result = run_command("draft known logs/d")
+  with_tool(saving(saves, if crashes { :crash } else { :quit }), () => {
+    result = run_command("draft known jobs/d")
     known = read_file("known") else panic("the known issues are never removed")
-    last = read_file("last") else panic("the editor was opened")
+    last = read_file("last_saved") else panic("the editor was opened")
     expect result.exit_code == 0 or known == known_file
     for line in last.lines() {
       expect if result.exit_code == 0 {
@@ -818,21 +738,20 @@ test "however a draft ends, each line that was last saved is added or printed" (
 
 test "drafting needs an editor" with scenarios {
   with_tool(() => {
-    write_file("logs/new", "boom")
-    expect run_command("draft known logs")
+    expect run_command("draft known jobs")
       == refusal(1, "nothing was added: set VISUAL or EDITOR to your editor")
   })
 }
 
 test "two people drafting at once both get their signatures in" with scenarios {
-  with_editor("TICKET>IO-3", () => {
-    check_concurrent("draft known logs/a", each("draft known logs/d", "label known logs"))
+  with_tool([:replace("TICKET", "IO-3")], () => {
+    check_concurrent("draft known jobs/a", each("draft known jobs/d", "label known jobs"))
   })
 }
 
 test "whatever fails, the known issues are the old ones or the new ones" with scenarios {
-  with_editor("TICKET>IO-3", () => {
-    check_all_or_nothing("draft known logs/d", reads: ["label known logs"])
+  with_tool([:replace("TICKET", "IO-3")], () => {
+    check_all_or_nothing("draft known jobs/d", reads: ["label known jobs"])
   })
 }
 
@@ -1006,7 +925,7 @@ test "a failure in a report is labeled only by its own output" with scenarios {
 }
 
 test "a named file that isn't a whole report stops the run" with scenarios {
-  with_editor("TICKET>IO-3", () => {
+  with_tool([:replace("TICKET", "IO-3")], () => {
     write_file("good.xml", nightly_report)
     expect_stop("known", "known:1:1: bad XML: expected <")
     expect_stop("typo.xml", "typo.xml: no such file or folder")
@@ -1032,7 +951,7 @@ fn expect_stop(outputs: Str, message: Str) {
 }
 
 test "a draft works on a report's groups" with scenarios {
-  with_editor("TICKET>CART-5", () => {
+  with_tool([:replace("TICKET", "CART-5")], () => {
     write_file("known", "NET-12: Connection refused\n")
     write_file("night.junit", nightly_report)
     expect run_command("draft known night.junit --junit --group 3")
@@ -1053,7 +972,7 @@ test "a draft works on a report's groups" with scenarios {
 }
 
 test "every count has its commas, and a group's number has none" with scenarios {
-  with_editor("TICKET>IO-3", () => {
+  with_tool([:replace("TICKET", "IO-3")], () => {
     // A failure that printed nothing is a group of its own.
     silent = List.filled(1001, failed_test("silent", ""))
     write_report("a.xml", List.filled(1000, failed_test("known", "refused")) + silent)
@@ -1073,7 +992,7 @@ test "every count has its commas, and a group's number has none" with scenarios 
 
 test "a draft names each report's failure on a line of its own" with scenarios {
   // The editor fails at first, so that its draft is kept.
-  with_editor("TICKET>QUIT", () => {
+  with_tool([:replace_and_crash("TICKET", "QUIT"), :replace("TICKET", "CART-5")], () => {
     for path in ["a.xml", "b.xml"] {
       write_report(path, List.filled(2, failed_test("pay", "no cart")))
     }
@@ -1085,16 +1004,14 @@ test "a draft names each report's failure on a line of its own" with scenarios {
     expect shown.starts_with("# Group 1 (4 failures)\n#   {names.join("\n#   ")}\n#\n")
     expect shown.lines().has("# The end of pay (a.xml):")
 
-    write_file("edits", "TICKET>CART-5")
     expect run_command("draft known a.xml b.xml --junit").stdout
       == "Added CART-5: no cart\n  {names.join("\n  ")}\n\n4 failures: 4 known, 0 unmatched\n"
   })
 }
 
 test "a line that's pasted from a report's decoded output is refused" with scenarios {
-  with_saves([], () => {
+  with_tool([:save("KeyError:  'user'"), :quit], () => {
     write_file("r.xml", "<testsuite><error message='KeyError: &apos;user&apos;'/></testsuite>")
-    write_file("saves/0", "KeyError:  'user'")
     expect run_command("draft known r.xml --junit") == refusal(
       1,
       "drafted: KeyError:  'user'\ntriage: nothing was added: "
@@ -1250,7 +1167,7 @@ test "a folder's other XML is skipped however it goes on, and so are the known i
 }
 
 test "a folder with no report, or a broken one, stops the run" with scenarios {
-  with_editor("TICKET>IO-3", () => {
+  with_tool([:replace("TICKET", "IO-3")], () => {
     write_file("good.xml", nightly_report)
     write_file("windows/coverage.xml", "<coverage/>\n")
     write_file("windows/build.log", "the build broke\n")
