@@ -7,11 +7,11 @@ import ./junit
 import ./scenes/fake_editor { Turn }
 import ./xml
 
-const known_file = "# Known issues\nNET-1: refused\nDB-2: connection refused\nNET-1: no route\n"
+pub const known_file = "# Known issues\nNET-1: refused\nDB-2: connection refused\nNET-1: no route\n"
 
 // Each failure in logs/ has a signature. In jobs/ only c has, a and b are group 1, and d is
 // group 2. EDITOR is set only if the engineer has some turns to take.
-fn with_tool(turns: [Turn] = [], scene: fn()) {
+pub fn with_tool(turns: [Turn] = [], scene: fn()) {
   scenarios.run(
     main,
     autostart: false,
@@ -32,28 +32,8 @@ fn with_tool(turns: [Turn] = [], scene: fn()) {
   )
 }
 
-fn refusal(exit_code: Int, message: Str) -> CommandResult {
+pub fn refusal(exit_code: Int, message: Str) -> CommandResult {
   CommandResult { exit_code, stderr: "triage: {message}\n" }
-}
-
-test "labels each file in a folder" with scenarios {
-  with_tool(() => {
-    expect run_command("label known logs") == CommandResult {
-      stdout: """
-        NET-1: refused
-          logs/net/ssh
-
-        DB-2: connection refused
-          logs/db
-
-        NET-1: no route
-          logs/net/ping
-
-        3 failures: 3 known, 0 unmatched
-
-        """,
-    }
-  })
 }
 
 test "hidden files, repeated names and the known issues aren't failures" with scenarios {
@@ -81,280 +61,6 @@ test "input that can't be used ends the run with 2" with scenarios {
     expect run_command("label known logs") == refusal(2, "known:2: expected TICKET: signature")
     write_file("known", concat(["A-1: ", [0xff]]))
     expect run_command("label known logs") == refusal(2, "known: it isn't UTF-8 text")
-  })
-}
-
-test "groups the other failures, and shows each group's most telling lines" with scenarios {
-  with_tool(() => {
-    write_file("new/a", "run 1\nsetup\nOSError: /tmp/x1/db is locked\nonly a\nFAILED in 2s\n")
-    write_file("new/b", "run 2\nsegfault at 0x7f00\nFAILED in 1s\n")
-    write_file("new/c", "run 3\nsetup\nOSError: /tmp/yz/db is locked\nFAILED in 30s\n")
-    write_file("new/d", "")
-    expect run_command("label known logs/db new").stdout == """
-      DB-2: connection refused
-        logs/db
-
-      Group 1 (2 failures)
-        | OSError: <tmp> is locked
-        | setup
-        | FAILED in <n>s
-        new/a
-        new/c
-
-      Group 2 (1 failure)
-        | segfault at <n>
-        | FAILED in <n>s
-        | run <n>
-        new/b
-
-      Group 3 (1 failure)
-        new/d
-
-      5 failures: 1 known, 4 unmatched in 3 groups
-
-      """
-  })
-}
-
-test "failures with the same lines in another order are one group" with scenarios {
-  with_tool(() => {
-    write_file("known", "A-1: alpha\nB-2: beta\n")
-    write_file("new/a", "alpha\nstart\nend\n")
-    write_file("new/b", "beta\nstart\nend\n")
-    write_file("new/c", "start\nend\n")
-    write_file("new/d", "end\nstart\n")
-    expect run_command("label known new").stdout.ends_with("""
-      Group 1 (2 failures)
-        | start
-        | end
-        new/c
-        new/d
-
-      4 failures: 2 known, 2 unmatched in 1 group
-
-      """)
-  })
-}
-
-// Writes the outputs as new/a, new/b and so on.
-fn write_outputs(outputs: [Str]) {
-  for at, output in outputs { write_file("new/{Char(u8(97 + at))}", "{output}\n") }
-}
-
-test "color inside a path or an address doesn't part failures" with scenarios {
-  with_tool(() => {
-    write_file("known", "")
-    write_outputs([
-      "cannot open \u{1b}[35m/tmp/\u{1b}[0m\u{1b}[95mkqzv.txt\u{1b}[0m",
-      "cannot open \u{1b}[35m/tmp/\u{1b}[0m\u{1b}[95mwmhr.txt\u{1b}[0m",
-      "cannot open /t\u{1b}[1mmp/zz\u{1b}[0m/y.txt",
-      "refused by \u{1b}[35m10.0.0.1\u{1b}[0m:5432",
-      "refused by 10.0.0.1:5432",
-    ])
-    expect_groups(
-      [(["cannot open <tmp>"], "a b c"), (["refused by <n>"], "d e")],
-      "5 failures: 0 known, 5 unmatched in 2 groups",
-    )
-  })
-}
-
-test "a code with colons, and the one that tput ends a color with, are color too" with scenarios {
-  with_tool(() => {
-    write_outputs([
-      "\u{1b}[31mdisk full\n\u{1b}(B\u{1b}[m",
-      "\u{1b}[31mlost the lock\n\u{1b}(B\u{1b}[m",
-      "\u{1b}[38:5:196mdisk full\u{1b}[m",
-      "\u{1b}[1mdisk\u{1b}(B\u{1b}[m full",
-      "call f(B) lost the lock",
-    ])
-    expect_groups(
-      [(["disk full"], "a c d"), (["lost the lock"], "b"), (["call f(B) lost the lock"], "e")],
-      "5 failures: 0 known, 5 unmatched in 3 groups",
-    )
-  })
-}
-
-test "a signature doesn't match through color, though a group does" with scenarios {
-  with_tool(() => {
-    write_file("known", "NET-1: refused by 10.0.0.1:5432\n")
-    write_outputs([
-      "refused by 10.0.0.1:5432",
-      "refused by \u{1b}[35m10.0.0.1\u{1b}[0m:5432",
-      "\u{1b}[38:5:196mrefused by 10.0.0.1:5432\u{1b}(B\u{1b}[m",
-      "refused by 10.0.0.2:80",
-    ])
-    expect_groups(
-      [(["refused by <n>"], "b d")],
-      "4 failures: 2 known, 2 unmatched in 1 group",
-      labeled: "NET-1: refused by 10.0.0.1:5432\n  new/a\n  new/c\n\n",
-    )
-  })
-}
-
-test "networks whose addresses end in :: are one group" with scenarios {
-  with_tool(() => {
-    write_file("known", "")
-    write_outputs([
-      "no route to 2001:db8:a::/48",
-      "no route to 2001:db8:b::/48",
-      "no route to fe80::",
-      "no route to fd00::",
-      "lost [fd00::]:80 again",
-      "lost [fd00::1]:443 again",
-    ])
-    expect_groups(
-      [(["no route to <n>"], "a b c d"), (["lost [<n>]:<n> again"], "e f")],
-      "6 failures: 0 known, 6 unmatched in 2 groups",
-    )
-  })
-}
-
-test "addresses with a port and no brackets are one group" with scenarios {
-  with_tool(() => {
-    write_outputs([
-      "connect ETIMEDOUT fd12:3456:789a:1b2c:3d4e:5f60:7a8b:9c0d:5432",
-      "connect ETIMEDOUT fd12:3456:789a:1b2c:3d4e:5f60:7a8b:9c:5432",
-      "connect ETIMEDOUT 2a05:d014:9da:8c10:306e:3e07:a16f:a552:5432",
-      "connect ETIMEDOUT 2a05:d014:9da:8c10:306e:3e07:a16f:52:50051",
-      "connect ETIMEDOUT 10.0.0.1:80",
-    ])
-    expect_groups(
-      [(["connect ETIMEDOUT <n>"], "a b c d e")],
-      "5 failures: 0 known, 5 unmatched in 1 group",
-    )
-  })
-}
-
-test "names with :: in them aren't addresses" with scenarios {
-  with_tool(() => {
-    write_outputs([
-      "e2e::login hung", "b2::upload hung", "c2::upload hung", "in Face:: here", "in add:: here",
-    ])
-    expect_groups(
-      [
-        (["e<n>e::login hung"], "a"),
-        (["b<n>::upload hung"], "b"),
-        (["c<n>::upload hung"], "c"),
-        (["in Face:: here"], "d"),
-        (["in add:: here"], "e"),
-      ],
-      "5 failures: 0 known, 5 unmatched in 5 groups",
-    )
-  })
-}
-
-const refused = "dial tcp <n>: connect: connection refused"
-
-// Each of these tests prints the error, with an address of its own in place of the <n>. So do admin
-// and audit, which share one line of chatter, and billing and browse, which share another.
-fn write_outage(names: Str, error: Str = refused, banner: Str = "") {
-  chatter = ["warming the search cache\n", "retrying metrics upload\n"]
-  for index, name in "admin audit billing browse {names}".words().list() {
-    printed = error.replace("<n>", "10.0.0.{index + 1}:5432")
-    write_file("new/{name}", "{banner}RUN {name}\n{chatter.get(index / 2) else ""}{printed}\n")
-  }
-}
-
-// A group's shown lines, and the names of its failures with spaces between them.
-type Shown = (List<Text>, Text)
-
-fn chatty_pairs(shared: List<Text> = [refused]) -> List<Shown> {
-  [
-    (["warming the search cache"] + shared, "admin audit"),
-    (["retrying metrics upload"] + shared, "billing browse"),
-  ]
-}
-
-fn left_alone(names: Str) -> List<Shown> {
-  names.words().map(name => (["RUN {name}", refused], name))
-}
-
-fn expect_groups(groups: [Shown], summary: Str, labeled: Str = "") {
-  var stdout = "{labeled}"
-  for index, (lines, names) in groups {
-    stdout += "Group {index + 1} ({names.words().count().with_noun("failure")})\n"
-    for line in lines { stdout += "  | {line}\n" }
-    for name in names.words() { stdout += "  new/{name}\n" }
-    stdout += "\n"
-  }
-
-  expect run_command("label known new") == CommandResult { stdout: "{stdout}{summary}\n" }
-}
-
-const five_tests = "cart export login profile search"
-
-test "an outage of 40 tests is one group, apart from those that share chatter" with scenarios {
-  with_tool(() => {
-    names = List.filled_by(36, at => "test_{Char(u8(97 + at / 6))}{Char(u8(97 + at % 6))}")
-    write_file("known", "")
-    write_outage(names.join(" "))
-    expect_groups(
-      [([refused], names.join(" "))] + chatty_pairs(),
-      "40 failures: 0 known, 40 unmatched in 3 groups",
-    )
-  })
-}
-
-test "lone failures with one line are a group if they're over half of the unmatched"
-    with scenarios {
-  with_tool(() => {
-    groups: List<Shown> = [([refused], five_tests)] + chatty_pairs()
-    write_file("known", "")
-    write_outage(five_tests)
-    expect_groups(groups, "9 failures: 0 known, 9 unmatched in 3 groups")
-
-    write_file("known", "UI-3: element not visible\n")
-    write_file("new/menu", "RUN menu\nelement not visible\n")
-    write_file("new/modal", "RUN modal\nelement not visible\n")
-    expect_groups(
-      groups,
-      "11 failures: 2 known, 9 unmatched in 3 groups",
-      labeled: "UI-3: element not visible\n  new/menu\n  new/modal\n\n",
-    )
-  })
-}
-
-test "exactly half of the unmatched failures aren't an outage" with scenarios {
-  with_tool(() => {
-    four = chatty_pairs() + left_alone("cart export login profile")
-    write_file("known", "")
-    write_outage("cart export login profile")
-    expect_groups(four, "8 failures: 0 known, 8 unmatched in 6 groups")
-
-    write_outage(five_tests)
-    write_file("new/render", "RUN render\nSegmentation fault\n")
-    expect_groups(
-      four + [(["Segmentation fault", "RUN render"], "render")] + left_alone("search"),
-      "10 failures: 0 known, 10 unmatched in 8 groups",
-    )
-  })
-}
-
-test "a line that a labeled failure has isn't an outage" with scenarios {
-  with_tool(() => {
-    write_file("known", "UI-3: element not visible\n")
-    write_outage("{five_tests} upload")
-    write_file("new/menu", "RUN menu\n{refused.replace("<n>", "10.0.0.20")}\nelement not visible\n")
-    expect_groups(
-      chatty_pairs() + left_alone("{five_tests} upload"),
-      "11 failures: 1 known, 10 unmatched in 8 groups",
-      labeled: "UI-3: element not visible\n  new/menu\n\n",
-    )
-  })
-}
-
-test "an outage's line may have any wording, and wins over a banner that more have" with scenarios {
-  with_tool(() => {
-    (error, banner) = ("Verbindung zu <n> abgelehnt", "starting the nightly run")
-    write_file("known", "")
-    write_outage("{five_tests} upload", error, "{banner}\n")
-    write_file("new/render", "{banner}\nRUN render\nSegmentation fault\n")
-    expect_groups(
-      [([error, banner], "{five_tests} upload")]
-        + chatty_pairs([error, banner])
-        + [(["Segmentation fault", "RUN render", banner], "render")],
-      "11 failures: 0 known, 11 unmatched in 4 groups",
-    )
   })
 }
 
@@ -697,15 +403,6 @@ test "a line that's pasted from the output isn't added until it has a ticket's n
 
     expect run_command("draft known jobs/d").stdout.starts_with("Added {case.mended}\n  jobs/d\n")
     expect read_file("known") == "{case.mended}\n"
-  })
-}
-
-test "a known issue is read as it stands, even if it's just a failure's output" with scenarios {
-  with_tool(() => {
-    write_file("known", "KeyError: 'user'\n")
-    write_file("new/a", "KeyError: 'user'\n")
-    expect run_command("label known new").stdout
-      == "KeyError: 'user'\n  new/a\n\n1 failure: 1 known, 0 unmatched\n"
   })
 }
 
