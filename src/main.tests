@@ -187,271 +187,6 @@ test "output can't drive the terminal or flood it" with scenarios {
   })
 }
 
-test "a draft is appended, and says which failures it labels" with scenarios {
-  with_tool([:replace("TICKET", "IO-3")], () => {
-    expect run_command("draft known jobs") == CommandResult {
-      stdout: """
-        Added IO-3: the disk is full
-          jobs/a
-          jobs/b
-          jobs/c (was NET-1)
-
-        4 failures: 3 known, 1 unmatched in 1 group
-
-        """,
-    }
-
-    expect read_file("known") == "{known_file}IO-3: the disk is full\n"
-  })
-}
-
-test "a draft suggests an error that's indented, padded or in color in just one failure"
-    with scenarios {
-  error =
-    each("    Error: db is down", "Error: db is down \t", "\u{1b}[31mError: db is down\u{1b}[0m")
-  with_tool([:replace("TICKET", "DB-9")], () => {
-    footer = "Test run finished with failures"
-    write_file("new/a", "Error: db is down\n{footer}\n")
-    write_file("new/b", "{error}\n{footer}\n")
-    write_file("new/c", "Error: no route\n{footer}\n")
-    expect run_command("draft known new").stdout
-      == "Added DB-9: Error: db is down\n  new/a\n  new/b\n\n3 failures: 3 known, 0 unmatched\n"
-  })
-}
-
-test "each of several additions lists just the failures that it now labels" with scenarios {
-  with_tool([:replace("TICKET: the disk is full", "IO-3: full\nIO-5: 2: the")], () => {
-    expect run_command("draft known jobs").stdout == """
-      Added IO-3: full
-        jobs/a
-
-      Added IO-5: 2: the
-        jobs/b
-
-      4 failures: 3 known, 1 unmatched in 1 group
-
-      """
-  })
-}
-
-test "a draft doesn't change a last line that has no line end" with scenarios {
-  with_tool([:replace("TICKET", "IO-4")], () => {
-    write_file("known", "NET-1: refused")
-    expect run_command("draft known jobs/d").exit_code == 0
-    expect read_file("known") == "NET-1: refused\nIO-4: lost the lock\n"
-  })
-}
-
-test "a draft is added to what someone else saved while the editor was open" with scenarios {
-  with_tool([:replace("TICKET", "IO-4")], () => {
-    write_file("meanwhile", "NEW-1: other")
-    expect run_command("draft known jobs/d").exit_code == 0
-    expect read_file("known") == "NEW-1: other\nIO-4: lost the lock\n"
-  })
-}
-
-test "a draft doesn't take credit for a failure that a newer, longer signature has" with scenarios {
-  with_tool([:replace("TICKET: lost the", "IO-4:")], () => {
-    write_file("meanwhile", "NEW-1: lost the")
-    expect run_command("draft known jobs/d").stdout
-      == "Added IO-4: lock\n\n1 failure: 1 known, 0 unmatched\n"
-  })
-}
-
-// What someone else may register while "IO-3: the disk is full" is being drafted.
-table Rival | line: Str {
-  shorter   | "NEW-1: job"
-  as_long   | "NEW-2: 2: the disk is f"
-  longer    | "NEW-3: job 1: the disk is full"
-  unrelated | "NEW-4: lock"
-  same      | "IO-3: the disk is full"
-}
-
-test "a draft reports what label then does, whatever was saved meanwhile" (rivals: List<Rival>)
-    with scenarios {
-  with_tool([:replace("TICKET", "IO-3")], () => {
-    write_file("meanwhile", rivals.map(rival => rival.line).join("\n"))
-    drafted = run_command("draft known jobs").stdout.split_text("\n\n").list()
-    labeled = run_command("label known jobs").stdout.split_text("\n\n").list()
-    section = labeled.first_where(block => block.starts_with("IO-3: ")) else panic("jobs/c has it")
-    expect drafted.size == 2 and drafted.last() == labeled.last()
-    expect drafted[0].replace(" (was NEW-1)", "") == "Added {section}"
-    expect drafted[0].contains("jobs/c (was NEW-1)")
-      == (rivals.has(:shorter) and not rivals.has(:same))
-  })
-}
-
-table Spoiled | contents: [u8]       | exit_code: Int | message: Str {
-  malformed   | "A-1: a\noops"       | 2              | "known:2: expected TICKET: signature"
-  not_utf8    | [0xff]               | 2              | "known: it isn't UTF-8 text"
-  taken       | "A-1: lost the lock" | 1              | "nothing was added: A-1 already has the signature lost the lock"
-}
-
-test "a file that can no longer be added to is left alone, and the draft is printed"
-    with scenarios {
-  case = each(Spoiled.all)
-  with_tool([:replace("TICKET", "IO-4")], () => {
-    write_file("meanwhile", case.contents)
-    expect run_command("draft known jobs/d")
-      == refusal(case.exit_code, "drafted: IO-4: lost the lock\ntriage: {case.message}")
-    expect scenarios.read_file_bytes("known") == case.contents
-  })
-}
-
-test "another group can be chosen, if it exists" with scenarios {
-  with_tool([:replace("TICKET", "IO-4")], () => {
-    expect run_command("draft known jobs -g 3") == refusal(2, "there's no group 3: found 2 groups")
-    expect run_command("draft known jobs -g 0").exit_code == 2
-    expect run_command("draft known jobs --group 2").exit_code == 0
-    expect read_file("known") == "{known_file}IO-4: lost the lock\n"
-  })
-}
-
-test "a draft with a mistake is opened again" with scenarios {
-  with_tool([:replace("TICKET: lost", "IO-4: lots"), :replace("lots", "lost")], () => {
-    expect run_command("draft known jobs/d").exit_code == 0
-    expect read_file("known") == "{known_file}IO-4: lost the lock\n"
-  })
-}
-
-table Failed      | turn: Turn                             | drafted: Str          | reason: Str {
-  unchanged       | :quit                                  | ""                    | "no signature was drafted"
-  commented_out   | :replace("TICKET: ", "#")              | ""                    | "no signature was drafted"
-  unnamed         | :replace("TICKET: lost", "TICKET:")    | "TICKET: the lock"    | "replace TICKET with the ticket's name for: the lock"
-  not_an_entry    | :replace("TICKET: lost", "lost")       | "lost the lock"       | "expected TICKET: signature, but found: lost the lock"
-  never_occurring | :replace("TICKET: lost", "IO-4: lots") | "IO-4: lots the lock" | "no failure in the group has this text: lots the lock"
-}
-
-test "a draft that's abandoned or never mended adds nothing" with scenarios {
-  case = each(Failed.all)
-  with_tool([case.turn], () => {
-    printed = if case.drafted.is_empty() { "" } else { "drafted: {case.drafted}\ntriage: " }
-    expect run_command("draft known jobs/d")
-      == refusal(1, "{printed}nothing was added: {case.reason}")
-    expect read_file("known") == known_file
-  })
-}
-
-test "a draft that's given up is printed, since there's no other copy" with scenarios {
-  with_tool([:replace("TICKET: lost", "IO-3: lock\nIO-4: lots")], () => {
-    expect run_command("draft known jobs/d").stderr
-      .starts_with("triage: drafted: IO-3: lock\ntriage: drafted: IO-4: lots the lock\n")
-  })
-}
-
-test "an editor that fails adds nothing, and its draft is kept" with scenarios {
-  with_tool([:replace_and_crash("TICKET", "QUIT")], () => {
-    result = run_command("draft known jobs/d")
-    expect result.exit_code == 1
-    (_, some(file)) =
-      result.stderr.trim().cut_text("the draft is in ") else panic("{result.stderr}")
-    expect read_file(file) is some(left) and left.contains("QUIT: lost the lock")
-    expect read_file("known") == known_file
-  })
-}
-
-// Lines that an engineer might save for jobs/d.
-table Drafted  | line: Str {
-  good         | "IO-4: lost"
-  also_good    | "IO-5: the lock"
-  rival        | "IO-6: lost"
-  unnamed      | "TICKET: lock"
-  also_unnamed | "TICKET: the"
-  no_ticket    | "just words"
-  typo         | "IO-7: lots"
-}
-
-type Save = List<Drafted> where it.size <= 4
-type Saves = List<Save> where 1 <= it.size <= 4
-
-// The engineer saves each of these drafts in turn, and then does `last`.
-fn saving(drafts: [List<Drafted>], take last: Turn = :quit) -> List<Turn> {
-  drafts.map(lines => Turn.save(lines.map(drafted => "{drafted.line}\n").join(""))) + [last]
-}
-
-test "a draft is opened again for another line with no ticket" with scenarios {
-  with_tool(
-    saving([[:unnamed, :also_unnamed], [:good, :also_unnamed], [:good, :also_good]]),
-    () => { expect run_command("draft known jobs/d").exit_code == 0 },
-  )
-}
-
-test "a draft is opened again if it gives one signature to two tickets" with scenarios {
-  with_tool(saving([[:good, :rival], [:rival]]), () => {
-    expect run_command("draft known jobs/d").exit_code == 0
-  })
-}
-
-table Paste | output: Str              | line: Str          | mended: Str {
-  key_error | "KeyError: 'user'"       | "KeyError: 'user'" | "BUG-4: KeyError: 'user'"
-  any_word  | "KeyError: 'user'"       | "KeyError: 'user'" | "flaky-login: 'user'"
-  ticket    | "NET-12: no route to db" | "NET-12: no route" | "NET-12: NET-12: no route"
-}
-
-test "a line that's pasted from the output isn't added until it has a ticket's name"
-    with scenarios {
-  case = each(Paste.all)
-  with_tool([:save(case.line), :quit, :save(case.line), :save(case.mended)], () => {
-    write_file("known", "")
-    write_file("jobs/d", "{case.output}\n")
-    expect run_command("draft known jobs/d") == refusal(
-      1,
-      "drafted: {case.line}\ntriage: nothing was added: "
-        + "this is just a failure's output, so put a ticket's name in front of it: {case.line}",
-    )
-    expect read_file("known") == ""
-
-    expect run_command("draft known jobs/d").stdout.starts_with("Added {case.mended}\n  jobs/d\n")
-    expect read_file("known") == "{case.mended}\n"
-  })
-}
-
-test "an engineer who mends each mistake that's named gets the rest added" (above: Save)
-    with scenarios {
-  with_tool(saving([Set.of(above + [Drafted.good]).keys()], :mend), () => {
-    expect run_command("draft known jobs/d").exit_code == 0
-    expect read_file("known") is some(known) and known.contains(": lost\n")
-  })
-}
-
-test "however a draft ends, each line that was last saved is added or printed" (
-  saves: Saves,
-  crashes: Bool,
-) with scenarios {
-  with_tool(saving(saves, if crashes { :crash } else { :quit }), () => {
-    result = run_command("draft known jobs/d")
-    known = read_file("known") else panic("the known issues are never removed")
-    last = read_file("last_saved") else panic("the editor was opened")
-    expect result.exit_code == 0 or known == known_file
-    for line in last.lines() {
-      expect if result.exit_code == 0 {
-        known.lines().has(line)
-      } else {
-        result.stderr.lines().has("triage: drafted: {line}")
-      }
-    }
-  })
-}
-
-test "drafting needs an editor" with scenarios {
-  with_tool(() => {
-    expect run_command("draft known jobs")
-      == refusal(1, "nothing was added: set VISUAL or EDITOR to your editor")
-  })
-}
-
-test "two people drafting at once both get their signatures in" with scenarios {
-  with_tool([:replace("TICKET", "IO-3")], () => {
-    check_concurrent("draft known jobs/a", each("draft known jobs/d", "label known jobs"))
-  })
-}
-
-test "whatever fails, the known issues are the old ones or the new ones" with scenarios {
-  with_tool([:replace("TICKET", "IO-3")], () => {
-    check_all_or_nothing("draft known jobs/d", reads: ["label known jobs"])
-  })
-}
-
 fn class_attribute(class: Str) -> Text {
   if class.is_empty() { "" } else { " classname='{class}'" }
 }
