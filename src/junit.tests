@@ -1,4 +1,6 @@
+import scan
 import ./report
+import ./scenes/junit_helpers { nightly_report }
 
 fn failures_in(body: Str) -> List<Failure> {
   failures(xml.parse("<testsuites>{body}</testsuites>"), "r")
@@ -43,6 +45,12 @@ test output {
   "x<error type='x'>1<!--x--><b>x</b></error><skipped message='x'>x</skipped>" => "1\n"
   "<error/><rerunError message='x'><system-out>x</system-out></rerunError>" => ""
   "<error/><testcase><error>x</error><system-out>x</system-out></testcase>" => ""
+}
+
+test "a report that's cut anywhere isn't taken for a whole one, or for other XML" {
+  cut = nightly_report[..each(0..nightly_report.size)]
+  expect not has_another_root(cut)
+  expect xml.parse(cut) fails scan.ParseError { .. }
 }
 
 // A report is generated as a tree. The model below reads that tree, and never sees any XML.

@@ -1,11 +1,9 @@
 // These tests run the real main on a simulated machine.
-import scan
 import server/scenarios {
   CommandResult, check_all_or_nothing, check_concurrent, read_file, run_command, write_file,
 }
-import ./junit
 import ./scenes/fake_editor { Turn }
-import ./xml
+import ./scenes/junit_helpers { failed_test, nightly_report, passed_test, write_report }
 
 pub const known_file = "# Known issues\nNET-1: refused\nDB-2: connection refused\nNET-1: no route\n"
 
@@ -187,114 +185,6 @@ test "output can't drive the terminal or flood it" with scenarios {
   })
 }
 
-fn class_attribute(class: Str) -> Text {
-  if class.is_empty() { "" } else { " classname='{class}'" }
-}
-
-fn failed_test(name: Str, message: Str, class: Str = "") -> Text {
-  "<testcase{class_attribute(class)} name='{name}'><failure message='{message}'/></testcase>"
-}
-
-fn passed_test(name: Str, class: Str = "") -> Text {
-  "<testcase{class_attribute(class)} name='{name}'/>"
-}
-
-fn write_report(path: Str, tests: [Text]) {
-  write_file(path, "<testsuite name='night'>\n{tests.join("\n")}\n</testsuite>")
-}
-
-const nightly_report = """
-  <?xml version="1.0" encoding="UTF-8"?>
-  <testsuites>
-  <testsuite name="nightly" tests="7" failures="1" errors="0">
-  <testcase classname="tests.cart" name="test_add" time="0.1"><system-out>Connection refused, retrying</system-out></testcase>
-  <testcase classname="tests.cart" name="test_tax[eu]"><failure message="KeyError: 'region'">cart/tax.py:41: in rate</failure></testcase>
-  <testcase classname="tests.cart" name="test_gift"><skipped message="Connection refused"/></testcase>
-  <testcase classname="tests.login" name="test_guest"><error message="setup failed">OSError: Connection refused</error></testcase>
-  <testcase classname="tests.render" name="test_pdf"><system-out>loading fonts</system-out><failure message="worker crashed"/><error message="lock still held">after 30 s</error></testcase>
-  <testcase classname="tests.billing" name="test_total"><failure message="KeyError: 'region'">cart/tax.py:57: in rate</failure></testcase>
-  <testcase classname="tests.billing" name="test_empty"/>
-  </testsuite>
-  </testsuites>
-  """
-
-test "labels each failure in a JUnit report" with scenarios {
-  with_tool(() => {
-    write_file("known", "NET-12: Connection refused\n")
-    write_file("night.junit", nightly_report)
-
-    expect run_command("label known night.junit --junit") == CommandResult {
-      stdout: """
-        NET-12: Connection refused
-          tests.login.test_guest (night.junit)
-
-        Group 1 (2 failures)
-          | KeyError: 'region'
-          | cart/tax.py:<n>: in rate
-          tests.cart.test_tax[eu] (night.junit)
-          tests.billing.test_total (night.junit)
-
-        Group 2 (1 failure)
-          | worker crashed
-          | lock still held
-          | after <n> s
-          tests.render.test_pdf (night.junit)
-
-        4 failures: 1 known, 3 unmatched in 2 groups
-
-        """,
-    }
-  })
-}
-
-test "a report's escapes and CDATA are decoded once, and its color codes are accepted"
-    with scenarios {
-  with_tool(() => {
-    write_file("known", "API-1: want <ok> & \"done\"\nWEB-2: &lt;p&gt;\nXML-3: CDATA\n")
-    write_file(
-      "r.xml",
-      """
-        \u{feff}<?xml version="1.0" encoding="UTF-8"?>
-        <testsuite name="s">
-        <testcase name="escaped"><failure>want &lt;ok&gt; &amp; "done"</failure></testcase>
-        <testcase name="in &lt;message&gt;"><failure message="want &#60;ok&#x3e; &amp; &quot;done&quot;"/></testcase>
-        <testcase name="pieces"><failure><![CDATA[want <ok>]]> &amp;<!-- note --> "done"</failure></testcase>
-        <testcase name="twice"><failure>got &amp;lt;p&amp;gt;</failure></testcase>
-        <testcase name="kept"><failure><![CDATA[got &lt;p&gt;]]></failure></testcase>
-        <testcase name="once"><failure>got &lt;p&gt;<![CDATA[</failure></testcase><testcase name="x"><failure>]]></failure></testcase>
-        <testcase name="raw color"><failure>\u{1b}[31mdisk is full\u{1b}[0m</failure></testcase>
-        <testcase name="escaped color"><failure message="&#27;[1mdisk is full&#x1B;[0m&#10;giving up"/></testcase>
-        </testsuite>
-        """,
-    )
-
-    expect run_command("label known r.xml --junit") == CommandResult {
-      stdout: """
-        API-1: want <ok> & "done"
-          escaped (r.xml)
-          in <message> (r.xml)
-          pieces (r.xml)
-
-        WEB-2: &lt;p&gt;
-          twice (r.xml)
-          kept (r.xml)
-
-        Group 1 (2 failures)
-          | disk is full
-          raw color (r.xml)
-          escaped color (r.xml)
-
-        Group 2 (1 failure)
-          | got <p></failure></testcase><testcase name="x"><failure>
-          once (r.xml)
-
-        8 failures: 5 known, 3 unmatched in 2 groups
-
-        """,
-    }
-  })
-}
-
 test "a test has one line if just one of its reports is in color" with scenarios {
   with_tool(() => {
     colored = "cannot open &#27;[35m/tmp/&#27;[0m&#27;[95mkqzv.txt&#27;(B&#27;[m"
@@ -310,76 +200,6 @@ test "a test has one line if just one of its reports is in color" with scenarios
 
       """
   })
-}
-
-test "a failure in a report is labeled only by its own output" with scenarios {
-  with_tool(() => {
-    write_file("known", "NET-12: Connection refused\nDB-7: db.internal: Connection refused\n")
-    write_file(
-      "r.xml",
-      """
-        <?xml version="1.0" encoding="UTF-8"?>
-        <testsuite name="shop.CartTest">
-        <properties><property name="note" value="Connection refused"/></properties>
-        <testcase classname="shop.CartTest" name="saves"><failure message="Connection refused"/><system-err>db.internal: Connection refused</system-err></testcase>
-        <testcase classname="shop.CartTest" name="loads"><failure message="no cart"/><system-out>cache: Connection refused</system-out></testcase>
-        <testcase classname="shop.CartTest" name="flaky"><flakyFailure message="Connection refused"><stackTrace>Connection refused</stackTrace></flakyFailure></testcase>
-        <testcase classname="shop.CartTest" name="survives Connection refused"><failure type="Connection refused" message="wrong total"><!-- Connection refused --></failure><rerunFailure message="Connection refused"><system-out>Connection refused</system-out></rerunFailure></testcase>
-        <testcase classname="shop.CartTest" name="split"><system-err>cleaning up</system-err><system-out>refused</system-out><failure>Connection </failure></testcase>
-        <system-out>db.internal: Connection refused</system-out>
-        </testsuite>
-        """,
-    )
-
-    expect run_command("label known r.xml --junit") == CommandResult {
-      stdout: """
-        NET-12: Connection refused
-          shop.CartTest.loads (r.xml)
-
-        DB-7: db.internal: Connection refused
-          shop.CartTest.saves (r.xml)
-
-        Group 1 (1 failure)
-          | wrong total
-          shop.CartTest.survives Connection refused (r.xml)
-
-        Group 2 (1 failure)
-          | refused
-          | Connection
-          | cleaning up
-          shop.CartTest.split (r.xml)
-
-        4 failures: 2 known, 2 unmatched in 2 groups
-
-        """,
-    }
-  })
-}
-
-test "a named file that isn't a whole report stops the run" with scenarios {
-  with_tool([:replace("TICKET", "IO-3")], () => {
-    write_file("good.xml", nightly_report)
-    expect_stop("known", "known:1:1: bad XML: expected <")
-    expect_stop("typo.xml", "typo.xml: no such file or folder")
-    write_file("r.xml", "")
-    expect_stop("r.xml", "r.xml:1:1: bad XML: it's cut short")
-    write_file("r.xml", "<testsuite>\n<testcase><failure/></testcase>\n")
-    expect_stop("r.xml", "r.xml:3:1: bad XML: it's cut short")
-    write_file("r.xml", "<testsuite><testcase name='passed'>&x;</testcase></testsuite>")
-    expect_stop("r.xml", "r.xml:1:39: bad XML: unknown escape &x;")
-    write_file("r.xml", concat(["<testsuite>", [0xff], "</testsuite>"]))
-    expect_stop("r.xml", "r.xml: it isn't UTF-8 text")
-    write_file("r.xml", "<coverage/>")
-    expect_stop("r.xml", "r.xml: it isn't a JUnit report")
-  })
-}
-
-// Neither command prints or adds anything, though good.xml has failures.
-fn expect_stop(outputs: Str, message: Str) {
-  for command in ["label", "draft"] {
-    expect run_command("{command} known good.xml {outputs} --junit") == refusal(2, message)
-    expect read_file("known") == known_file
-  }
 }
 
 test "a draft works on a report's groups" with scenarios {
@@ -452,14 +272,6 @@ test "a line that's pasted from a report's decoded output is refused" with scena
   })
 }
 
-test "without --junit, a report is one failure's output" with scenarios {
-  with_tool(() => {
-    write_file("r.xml", nightly_report)
-    expect run_command("label known r.xml").stdout
-      == "NET-1: refused\n  r.xml\n\n1 failure: 1 known, 0 unmatched\n"
-  })
-}
-
 test "a test's name can't add a line to the report" with scenarios {
   with_tool(() => {
     write_file("r.xml", "<testsuite name='a&#10;DB-2: &#27;b'><error>refused</error></testsuite>")
@@ -492,149 +304,6 @@ test "a night gets the same labels and groups from a report as from files" (
     expect CommandResult { ..result, stdout: result.stdout.replace(" (r.xml)", "") }
       == run_command("label known night")
   })
-}
-
-test "folders are searched for reports, and each failure in them is listed once" with scenarios {
-  with_tool(() => {
-    write_file("known", "NET-12: Connection refused\n")
-    write_file(
-      "out/coverage.xml",
-      """
-        <?xml version="1.0" encoding="UTF-8"?>
-        <!DOCTYPE coverage SYSTEM "coverage-04.dtd">
-        <coverage><testcase name="no"><failure/></testcase></coverage>
-        """,
-    )
-    write_file(
-      "out/linux.xml",
-      """
-        <testsuites>
-        <testcase classname="" name="smoke"><failure>Connection refused</failure></testcase>
-        <testsuite name="outer"><testsuite name="inner">
-        <testcase classname="cart" name="pay"/>
-        <testcase classname="cart" name="pay"><failure>Connection refused</failure></testcase>
-        <testcase classname="cart" name="pay"><error>teardown hung</error></testcase>
-        <testcase classname="cart" name="pay"><failure>Connection refused</failure></testcase>
-        </testsuite></testsuite>
-        </testsuites>
-        """,
-    )
-    write_file(
-      "out/mac/r.xml",
-      """
-        <testsuite name="mac">
-        <testcase classname="cart" name="pay"><failure>Connection refused</failure></testcase>
-        <testcase classname="cart"><failure/></testcase>
-        <error message="setup crashed"/>
-        <system-err>Connection refused</system-err>
-        </testsuite>
-        """,
-    )
-    write_file("out/.old.xml", "<testsuite")
-    write_file("out/summary.txt", "Tests run: 7 <Connection refused\n")
-
-    expect run_command("label known out out/linux.xml --junit") == CommandResult {
-      stdout: """
-        NET-12: Connection refused
-          smoke (out/linux.xml)
-          cart.pay (out/linux.xml, out/mac/r.xml)
-          cart.pay (out/linux.xml) #3
-          mac (out/mac/r.xml)
-
-        Group 1 (1 failure)
-          | teardown hung
-          cart.pay (out/linux.xml) #2
-
-        Group 2 (1 failure)
-          cart.unnamed (out/mac/r.xml)
-
-        7 failures: 5 known, 2 unmatched in 2 groups
-
-        """,
-    }
-  })
-}
-
-test "reports in which no test failed give no failures" with scenarios {
-  with_tool(() => {
-    write_file("known", "")
-    write_file(
-      "out/a.xml",
-      """
-        <?xml version="1.0" encoding="UTF-8"?>
-        <testsuite name="s" tests="2" failures="2"><testcase name="a"/><testcase name="b"><skipped/></testcase></testsuite>
-        """,
-    )
-    write_file("out/b.xml", "<testsuites/>\n")
-
-    expect run_command("label known out --junit") == CommandResult {
-      stdout: """
-        0 failures: 0 known, 0 unmatched
-
-        """,
-    }
-  })
-}
-
-test "a report counts once, however it's reached, and for each folder that has it" with scenarios {
-  with_tool(() => {
-    write_file("out/mac/r.xml", nightly_report)
-    expected = run_command("label known out/mac/r.xml --junit")
-    expect expected.stdout.ends_with("4 failures: 1 known, 3 unmatched in 2 groups\n")
-    outputs = each("out/mac/r.xml out", "out out/mac", "out/ ./out/mac/r.xml out")
-    expect run_command("label known {outputs} --junit") == expected
-  })
-}
-
-test "a folder's other XML is skipped however it goes on, and so are the known issues"
-    with scenarios {
-  with_tool(() => {
-    write_file("out/r.xml", nightly_report)
-    expected = run_command("label known out/r.xml --junit")
-    write_file("out/known.xml", known_file)
-    write_file("out/cut.xml", "<coverage><packages")
-    write_file("out/latin.xml", concat(["<coverage>", [0xe9], "</coverage>"]))
-    expect run_command("label out/known.xml out --junit") == expected
-  })
-}
-
-test "a folder with no report, or a broken one, stops the run" with scenarios {
-  with_tool([:replace("TICKET", "IO-3")], () => {
-    write_file("good.xml", nightly_report)
-    write_file("windows/coverage.xml", "<coverage/>\n")
-    write_file("windows/build.log", "the build broke\n")
-    write_file("windows/.old.xml", nightly_report)
-    write_file("windows/r.junit", nightly_report)
-    expect_stop("windows", "windows: there's no JUnit report in it")
-
-    write_file("windows/first.xml", nightly_report)
-    expect_stop("windows windows/coverage.xml", "windows/coverage.xml: it isn't a JUnit report")
-    write_file("windows/killed.xml", "")
-    expect_stop("windows", "windows/killed.xml:1:1: bad XML: it's cut short")
-    write_file("windows/killed.xml", "<testsu")
-    expect_stop("windows", "windows/killed.xml:1:8: bad XML: it's cut short")
-    write_file(
-      "windows/killed.xml",
-      """
-        <?xml version="1.0" encoding="UTF-8"?>
-        <testsuite name="s">
-        <testcase name="a"><failure message="boom"/></testcase>
-
-        """,
-    )
-    expect_stop("windows", "windows/killed.xml:4:1: bad XML: it's cut short")
-    write_file("windows/killed.xml", concat([
-      [0xff, 0xfe],
-      "<testsuite/>".bytes.flat_map(byte => [byte, 0]),
-    ]))
-    expect_stop("windows", "windows/killed.xml: it isn't UTF-8 text")
-  })
-}
-
-test "a report that's cut anywhere isn't taken for a whole one, or for other XML" {
-  cut = nightly_report[..each(0..nightly_report.size)]
-  expect not junit.has_another_root(cut)
-  expect xml.parse(cut) fails scan.ParseError { .. }
 }
 
 test "a test that fails in several reports has one line, whatever each printed" with scenarios {
