@@ -139,3 +139,26 @@ test "names with :: in them aren't addresses" with scenarios {
     )
   })
 }
+
+test "different kinds of address are masked alike, and lines with no letters group nothing"
+    with scenarios {
+  with_tool(() => {
+    write_file("known", "")
+    write_outputs([
+      `job 550e8400-e29b-41d4-a716-446655440000 at 1f3a9c2e lost C:\Users\ci\Temp\qw.txt`,
+      `job 0a:1b:2c:3d:4e:5f at 0x7f00 lost C:\Windows\Temp\zz.txt`,
+      "=====\n12:00:01",
+      "=====\n12:00:01",
+      "defaced /etc/tmpfiles.d/a",
+    ])
+    expect_groups(
+      [
+        (["job <n> at <n> lost C:<tmp>"], "a b"),
+        ([], "c"),
+        ([], "d"),
+        (["defaced /etc/tmpfiles.d/a"], "e"),
+      ],
+      "5 failures: 0 known, 5 unmatched in 4 groups",
+    )
+  })
+}

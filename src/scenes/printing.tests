@@ -1,6 +1,7 @@
 // How names, lines and counts are printed.
 import server/scenarios { run_command, write_file }
 import ../main { with_tool }
+import ./group_helpers { expect_groups, write_outputs }
 import ./junit_helpers { failed_test, write_report }
 
 test "a file's name can't add a line to the report" with scenarios {
@@ -43,5 +44,15 @@ test "every count has its commas, and a group's number has none" with scenarios 
     write_report("b.xml", [failed_test("new", "disk full")])
     expect run_command("draft known b.xml a.xml --junit").stdout
       .ends_with("\n2,002 failures: 1,001 known, 1,001 unmatched in 1,001 groups\n")
+  })
+}
+
+test "a group shows three lines, with a tab as a space and a lone CR as a line end" with scenarios {
+  with_tool(() => {
+    write_outputs(["{"z".repeat(250)}\nbell\u{7}here\ttab\nhalf\rdone"])
+    expect_groups(
+      [(["{"z".repeat(200)}…", "bell\u{fffd}here tab", "half"], "a")],
+      "1 failure: 0 known, 1 unmatched in 1 group",
+    )
   })
 }
