@@ -33,12 +33,16 @@ def outage(log, line):
     return pairs + [f"RUN {words[test]}\n{log}{line}" for test in range(FAILURES)]
 
 
+def write_night(folder, outputs):
+    for number, output in enumerate(outputs):
+        with open(f"{folder}/{number:03}", "w") as file:
+            file.write(output)
+
+
 def seconds(command, outputs):
     """Returns the processor's time, which other scripts affect less than the clock's."""
     with tempfile.TemporaryDirectory(dir=".") as folder:
-        for number, output in enumerate(outputs):
-            with open(f"{folder}/{number}", "w") as file:
-                file.write(output)
+        write_night(folder, outputs)
         before = resource.getrusage(resource.RUSAGE_CHILDREN).ru_utime
         run = subprocess.run(
             [os.environ["PROGRAM"], command, "known", folder],
@@ -60,3 +64,23 @@ for command, night, wording in [*cases, ("draft", anchor, wordings[1])]:
     together = seconds(command, night(long_log, long_line))
     case = f"{command}, {night.__name__}, {wording!r}"
     assert together < 3 * apart + 0.5, f"{case}: {together:.1f} s together, {apart:.1f} s apart"
+
+# At full size, 100 such failures get the right answer, and don't take minutes.
+reply = "unexpected response: [" + '{"user":"someone","error":null},' * 32_000 + "]"
+os.mkdir("logs")
+write_night("logs", [f"{long_log}{reply}\n"] * 100 + ["Segmentation fault\n"])
+command = [os.environ["PROGRAM"], "label", "known", "logs"]
+run = subprocess.run(command, check=True, capture_output=True, encoding="utf-8", timeout=40)
+assert run.stdout.splitlines() == [
+    "Group 1 (100 failures)",
+    f"  | {reply[:200]}…",
+    "  | DEBUG loaded gggg",
+    "  | DEBUG loaded gggh",
+    *(f"  logs/{number:03}" for number in range(100)),
+    "",
+    "Group 2 (1 failure)",
+    "  | Segmentation fault",
+    "  logs/100",
+    "",
+    "101 failures: 0 known, 101 unmatched in 2 groups",
+]
