@@ -4,9 +4,10 @@ import io
 import system
 import user
 import ./editor
-import ./storage
+import ./inputs
 import ./known_issues
 import ./report
+import ./storage
 import ./triage
 
 // Labels failed tests with their known issues, and groups the rest by the lines they share.
@@ -46,7 +47,7 @@ fn label(known: Path, outputs: [cli.File], is_junit: Bool) {
   // It prints the report on what it read, and nothing else.
   claim if succeeds {
     any storage.read_known(path) returned known_entries {
-      any storage.read_failures(given, _, as_junit) returned read {
+      any inputs.read_failures(given, _, as_junit) returned read {
         path == known
           and identical(given, outputs)
           and as_junit == is_junit
@@ -57,7 +58,7 @@ fn label(known: Path, outputs: [cli.File], is_junit: Bool) {
   }
 
   entries = storage.read_known(known)
-  failures = storage.read_failures(outputs, known, is_junit)
+  failures = inputs.read_failures(outputs, known, is_junit)
   print(report.render(entries, failures, triage.run(entries, failures)))
 }
 
@@ -70,7 +71,7 @@ fn draft(known: Path, outputs: [cli.File], is_junit: Bool, number: GroupNumber) 
   claim if succeeds { storage.register returned _ }
 
   entries = storage.read_known(known)
-  failures = storage.read_failures(outputs, known, is_junit)
+  failures = inputs.read_failures(outputs, known, is_junit)
   groups = triage.run(entries, failures).groups
   group = groups.get(number - 1) else fail NoSuchGroup { number, count: groups.size }
   additions = editor.draft_entries(number, group, failures)
@@ -102,7 +103,7 @@ fn main() -> u8 {
       io.Error(error) => report_error(2, error.unquoted())
       storage.InvalidKnownFile(file) =>
         report_error(2, "{file.name}:{file.line_number}: expected TICKET: signature")
-      storage.InvalidReport(invalid) => report_error(2, invalid.message())
+      inputs.InvalidReport(invalid) => report_error(2, invalid.message())
       NoSuchGroup(missing) => report_error(
         2,
         "there's no group {missing.number}: found {missing.count.with_noun("group", "groups")}",
