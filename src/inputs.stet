@@ -2,7 +2,7 @@
 import cli
 import io
 import scan
-import ./file_search { files_at, identity, is_folder, report_identity }
+import ./file_search { Key, files_at, is_folder }
 import ./junit
 import ./matching { Failure }
 import ./xml
@@ -10,16 +10,13 @@ import ./xml
 // Reads a failure from each file, and names it by its path. The known issues may be kept in the
 // same folder, and aren't a failure.
 fn read_outputs(outputs: [cli.File], known: Path) -> List<Failure> {
-  var failures = List<Failure>(), seen = Set<Text>()
+  var failures = List<Failure>(), seen = Set<Key>()
   for output in outputs {
     for file in files_at(output.path()) {
-      path = file.path
-
-      // A link that has a twin is known only by its spelling when it's named.
-      keys = [identity(file), path.display()]
-      if keys.any(key => seen.has(key)) or io.is_same_file(path, known) { continue }
+      keys = file.keys(is_junit: false)
+      if keys.any(key => seen.has(key)) or io.is_same_file(file.path, known) { continue }
       seen.extend(keys)
-      failures.push(Failure { name: path.display(), output: io.read(path) })
+      failures.push(Failure { name: file.path.display(), output: io.read(file.path) })
     }
   }
 
@@ -71,17 +68,17 @@ fn may_be_report(path: Path, known: Path) -> Bool {
 
 // Each output has to be a report or hold one, even if an earlier output had the same report.
 fn read_reports(outputs: [cli.File], known: Path) -> List<Failure> {
-  var failures = List<Failure>(), reports = Set<Text>()
+  var failures = List<Failure>(), seen = Set<Key>()
   for output in outputs {
     named = output.path()
     is_searched = is_folder(named)
     var has_report = false
     for file in files_at(named) {
       if is_searched and not may_be_report(file.path, known) { continue }
-      key = report_identity(file)
-      if not reports.has(key) {
+      keys = file.keys(is_junit: true)
+      if not keys.any(key => seen.has(key)) {
         failures.append(read_report(file.path) else continue)
-        reports.add(key)
+        seen.extend(keys)
       }
 
       has_report = true

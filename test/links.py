@@ -62,6 +62,13 @@ for target in ["../runs/7/a", "missing"]:
     link(target, "linked/b")
     check_stops_at("linked/b", "linked")
 
+# A file isn't taken for a link because it's named like that link's inode.
+link("a", "linked/b")
+details = os.lstat("linked/b")
+name = f"{details.st_dev}:{details.st_ino}"
+write(f"./{name}", "refused\n")
+assert listed("linked/b", name) == ["linked/b", name]
+
 # Among reports, a link that isn't named .xml only matters if there could be reports behind it.
 write("reports/7/a.xml", REPORT)
 link("7/a.xml", "reports/b.xml")
