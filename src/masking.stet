@@ -1,18 +1,18 @@
 // Hides the parts of an output line that change from run to run, so that lines can be compared.
 import system
 import unicode
-import ./colors { Uncolored }
+import ./colors
 
 part masking_rules
 
-table Kind  | mask: Str {
-  literal   | ""
-  number    | "<n>"  // Addresses too, since some can't be told from numbers.
-  temp_path | "<tmp>"
+pub table Kind | mask: Str {
+  literal      | ""
+  number       | "<n>"  // Addresses too, since some can't be told from numbers.
+  temp_path    | "<tmp>"
 }
 
 // A stretch of a line, as it was printed but for its color.
-data Piece { kind: Kind, bytes: [u8] }
+pub data Piece { kind: Kind, bytes: [u8] }
 
 const line_ends = ascii_set("\r\n")
 const digits = ascii_set_where(c => c is '0'..='9')
@@ -272,7 +272,7 @@ fn hidden_piece(rest: [u8], previous: u8) -> Piece? {
 }
 
 // Cuts a line into pieces that add up to the whole of it.
-fn pieces(line: [u8]) -> List<Piece> {
+pub fn pieces(line: [u8]) -> List<Piece> {
   claim result.flat_map(piece => piece.bytes) == line
   claim every piece in result { is_rightly_cut(piece) }
 
@@ -307,12 +307,12 @@ fn pieces(line: [u8]) -> List<Piece> {
   found
 }
 
-fn Piece.has_letters(self) -> Bool {
+pub fn Piece.has_letters(self) -> Bool {
   @kind is :literal and @bytes.any(byte => byte.is_letter() or byte >= 0x80)
 }
 
 // Returns none for a line that says nothing once it's masked, such as "=====" or "12:00:01".
-fn mask(line: [u8]) -> Text? {
+pub fn mask(line: [u8]) -> Text? {
   spec plain = colors.remove(line).bytes
   claim (result is not none) == any piece in pieces(plain) { shows_a_letter(piece) }
 
@@ -341,7 +341,7 @@ fn mask_plain(line: [u8]) -> Text? {
 }
 
 // A progress bar ends its lines with a lone CR.
-fn lines(output: [u8]) -> List<[u8]> { output.split_where(byte => line_ends.has(byte)) }
+pub fn lines(output: [u8]) -> List<[u8]> { output.split_where(byte => line_ends.has(byte)) }
 
 // Returns an output's masked lines, each once, in the order in which they first appear.
 pub fn masked_lines(output: [u8]) -> List<Text> {
@@ -371,87 +371,4 @@ pub fn masked_lines(output: [u8]) -> List<Text> {
   }
 
   masked.keys()
-}
-
-// Returns, for each of the output's masked lines in `wanted`, the first line that's masked that
-// way.
-pub fn originals(output: [u8], wanted: [Text]) -> List<[u8]> {
-  var found = Map<Text, [u8]>()
-  for line in lines(output) {
-    if found.size == wanted.size { break }
-    if mask(line) is some(masked) and wanted.has(masked) and not found.has(masked) {
-      found[masked] = line
-    }
-  }
-
-  wanted.map(masked => found[masked])
-}
-
-// A number is taken to be lasting, like an error code, if several failures agree on it.
-fn is_lasting(at: Int, versions: [List<Piece>]) -> Bool {
-  piece = versions[0][at]
-  is_shared = versions.all(version => version.get(at) == piece)
-  match piece.kind {
-    :literal => is_shared
-    :number => is_shared and versions.size > 1
-    :temp_path => false
-  }
-}
-
-// Returns the offsets at which the line had a color code, each with the position of its piece.
-fn color_offsets(line: Uncolored, trimmed_pieces: [Piece]) -> List<(Int, Int)> {
-  indent = line.bytes.size - line.bytes.trim_start().size
-  seams = line.seams.filter(seam => seam > indent)
-  var offsets = List<(Int, Int)>(), start = indent
-  for at, piece in trimmed_pieces {
-    while seams.get(offsets.size) is some(seam) and seam < start + piece.bytes.size {
-      offsets.push((at, seam - start))
-    }
-
-    start += piece.bytes.size
-  }
-
-  offsets
-}
-
-fn Piece.cut_at(self, offsets: [Int]) -> List<Piece> {
-  bounds = [0] + offsets.sorted() + [@bytes.size]
-  List.filled_by(bounds.size - 1, at => Piece { ..self, bytes: @bytes[bounds[at]..bounds[at + 1]] })
-}
-
-// Takes several failures' versions of one line. Returns the stretches that they all have word for
-// word, and that later runs are likely to print too. Each begins with words, which leaves out a
-// timestamp.
-pub fn lasting_stretches(alike: [[u8]]) -> List<List<u8>> {
-  require not alike.is_empty()
-
-  // The pieces only line up without what grouping ignores. But a signature doesn't match through
-  // color, so a stretch ends wherever any version had a code.
-  plain = alike.map(line => colors.remove(line))
-  versions = plain.map(line => pieces(line.bytes.trim()))
-  var cuts = List.filled(versions[0].size, List<Int>())
-  for index, line in plain {
-    for (at, offset) in color_offsets(line, versions[index]) {
-      if at < cuts.size { cuts[at].push(offset) }
-    }
-  }
-
-  var stretches = List<List<u8>>(), is_open = false
-  for at, piece in versions[0] {
-    if not is_lasting(at, versions) {
-      is_open = false
-      continue
-    }
-
-    for index, part in piece.cut_at(cuts[at]) {
-      if is_open and index == 0 {
-        stretches[stretches.size - 1].extend(part.bytes)
-      } else {
-        is_open = part.has_letters()
-        if is_open { stretches.push(part.bytes) }
-      }
-    }
-  }
-
-  stretches
 }

@@ -27,6 +27,12 @@ test "a suggestion doesn't cross a color code, a control character or an invalid
   expect suggestions_for([concat(["bad", [each(0, 0xff)], "header byte"])]) == ["header byte"]
 }
 
+test "a failure that prints a mask's own text gets no wrong suggestion, whichever comes first" {
+  (literal, colored) = ("job <n> lost its lock", "job 5 lost \u{1b}[1mits lock")
+  expect suggestions_for([literal, colored]).is_empty()
+  expect suggestions_for([colored, literal]).is_empty()
+}
+
 test "a long line gives a signature of a readable size" {
   expect suggestions_for(["z".repeat(999)]) == ["z".repeat(200)]
 }
