@@ -1,9 +1,8 @@
 // Hides the parts of an output line that change from run to run, so that lines can be compared.
 import system
-import unicode
 import ./colors
 
-part masking_rules
+part masking_ipv6, masking_rules
 
 pub table Kind | mask: Str {
   literal      | ""
@@ -17,7 +16,6 @@ pub data Piece { kind: Kind, bytes: [u8] }
 const line_ends = ascii_set("\r\n")
 const digits = ascii_set_where(c => c is '0'..='9')
 const hex_digits = ascii_set("0123456789abcdefABCDEF")
-const hex_and_colons = ascii_set("0123456789abcdefABCDEF:")
 const value_joiners = ascii_set(".,:+-/")
 const delimiters = "\"'`()[]\{}<>,;:=|"
 const path_ends = ascii_set_where(c => c <= ' ' or delimiters.bytes.has(c))
@@ -26,10 +24,7 @@ const path_bytes = ascii_set_where(c => not path_ends.has(c))
 const uuid_shape = "xxxxxxxx-xxxx-xxxx-xxxx-xxxxxxxxxxxx"
 const mac_shape = "xx:xx:xx:xx:xx:xx"
 const windows_mac_shape = "xx-xx-xx-xx-xx-xx"
-const full_ipv6_shape = "xxxx:xxxx:xxxx:xxxx:xxxx:xxxx:xxxx:xxxx"
 const min_hash_size = 7  // Git's short hashes are this long.
-const max_ipv6_run = 64  // Enough for an address, its port and the start of a word after that.
-const max_ipv6_part_size = 4
 const temp_folders: List<Text> = ["/tmp/", "/temp/", "/var/folders/", "/dev/shm/"]
 const windows_temp_folders: List<Text> = [`\tmp\`, `\temp\`, `\tmp/`, `\temp/`]
 
@@ -74,33 +69,6 @@ fn path_end(rest: [u8], from: Int, has_escapes: Bool, allows_letters: Bool) -> I
   end
 }
 
-// After ::, these go on with a name, as in `e2e::_setup`, `e2e::{closure}` or `b2::<T>`.
-fn continues_a_name(rest: [u8]) -> Bool {
-  rest.decode_char(0) is some((c, _))
-    and (c is '_' | '{' | '<' | '(' | '[' | '~' | '*' | '$' or unicode.is_letter(c))
-}
-
-// Takes the hexadecimal digits and colons that `rest` begins with, and returns how many of them
-// could be an address and its port.
-fn ipv6_end(rest: [u8], run: [u8]) -> Int? {
-  proved require run.size <= rest.size
-  claim if result is some(end) { 0 <= end <= run.size }
-
-  last_colon = try run.find_last(':')
-  if is_in_word(rest, run.size) {
-    // A word may follow a port, as in "::1:80:failed".
-    return if is_in(run, last_colon - 1, digits) { last_colon } else { none }
-  }
-
-  // A network ends in its only ::, and any other colon at the end is punctuation.
-  if run.find_bytes("::") == run.size - 2 {
-    is_one_word = not run[..run.size - 2].trim_chars(":").has(':')
-    return if is_one_word and continues_a_name(rest[run.size..]) { none } else { run.size }
-  }
-
-  if last_colon == run.size - 1 { last_colon } else { run.size }
-}
-
 // Each function below returns the size of what it looks for, if `rest` begins with that.
 
 // Chinese and Japanese put no blank between a path and the words around it. So a path begins and
@@ -134,48 +102,6 @@ fn shape_size(rest: [u8], shape: Str) -> Int? {
   }
 
   if is_in_word(rest, shape.size) { none } else { shape.size }
-}
-
-// The rest of an IPv4 address after its first number, such as ".0.0.1".
-fn dotted_size(rest: [u8]) -> Int? {
-  claim if result is some(size) { 0 < size <= rest.size and is_dotted(rest[..size]) }
-
-  var end = 0
-  for dots in 0..3 {
-    invariant dots <= end <= rest.size and rest[..end].count(byte => byte == '.') == dots
-
-    if rest.get(end) != '.' or not is_in(rest, end + 1, digits) { return none }
-    end = rest.skip(end + 1, digits)
-  }
-
-  end
-}
-
-fn ipv6_size(rest: [u8]) -> Int? {
-  claim if result is some(size) {
-    0 < size <= rest.size and (is_ipv6(rest[..size]) or is_dotted_ipv6(rest[..size]))
-  }
-
-  run = rest[..rest.first_items(max_ipv6_run).skip(0, hex_and_colons)]
-  address = run[..try ipv6_end(rest, run)]
-  if not address.any(byte => byte.is_digit()) { return none }
-
-  // A longer part is a word, as in "12::added", unless it's a port.
-  for part in address.split(':') {
-    if part.size > max_ipv6_part_size and not part.all(byte => byte.is_digit()) { return none }
-  }
-
-  colons = address.count(byte => byte == ':')
-  if colons == 7 or address.contains("::") { return address.size }
-
-  // Otherwise a port follows eight parts, or an IPv4 address follows six.
-  last_part = address[(try address.find_last(':')) + 1..]
-  if address.starts_with(":") or not last_part.all(byte => byte.is_digit()) { return none }
-  match colons {
-    8 => address.size
-    6 => address.size + try dotted_size(rest[address.size..])
-    else => none
-  }
 }
 
 fn pointer_size(rest: [u8]) -> Int? {
@@ -240,11 +166,10 @@ fn values_size(rest: [u8], is_word_start: Bool) -> Int? {
 fn address_size(rest: [u8]) -> Int? {
   claim if result is some(size) { 0 < size <= rest.size and is_address(rest[..size]) }
 
-  // An IPv6 address may begin like a MAC address. One that's written in full needs no clear end.
+  // An IPv6 address may begin like a MAC address.
   pointer_size(rest)
     else shape_size(rest, uuid_shape)
     else ipv6_size(rest)
-    else shape_size(rest, full_ipv6_shape)
     else shape_size(rest, mac_shape)
     else shape_size(rest, windows_mac_shape)
     else hash_size(rest)
