@@ -239,19 +239,17 @@ pub fn Piece.has_letters(self) -> Bool {
 // Returns none for a line that says nothing once it's masked, such as "=====" or "12:00:01".
 pub fn mask(line: [u8]) -> Text? {
   spec plain = colors.remove(line).bytes
+  spec masked_bytes = pieces(plain).flat_map(piece => shown(piece)).trim()
   claim (result is not none) == any piece in pieces(plain) { shows_a_letter(piece) }
 
   // Each hidden piece becomes its mask, and all the other bytes are kept, in their order.
   claim if result is some(text) {
-    system.unescaped_name(text) == pieces(plain).flat_map(piece => shown(piece)).trim()
+    system.unescaped_name(text) == masked_bytes and text == system.decode_file_name(masked_bytes)
   }
 
   // Color goes first, since a code may stand inside a number or a path.
-  mask_plain(colors.remove(line).bytes)
-}
-
-fn mask_plain(line: [u8]) -> Text? {
-  parts = pieces(line)
+  uncolored = colors.remove(line)
+  parts = pieces(uncolored.bytes)
   if not parts.any(piece => piece.has_letters()) { return none }
   var masked = List<u8>()
   for done, piece in parts {
