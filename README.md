@@ -179,14 +179,14 @@ It isn't proved that every address and temporary path is hidden, and some are mi
 usual forms are tested, and so is that an address isn't found inside a word. That color changes no
 group, and none of the lines shown for one, is tested on whole nights.
 
-**The report.** Proved (src/sections.stet, src/report.stet and `label` in src/main.stet):
-- When `label` succeeds, it has printed the report on what it read, and nothing else. It writes no
+**The listing.** Proved (src/sections.stet, src/listing.stet and `label` in src/main.stet):
+- When `label` succeeds, it has printed the listing of what it read, and nothing else. It writes no
   file.
-- The report lists each failure exactly once, under its own ticket and signature or its own group.
+- The listing lists each failure exactly once, under its own ticket and signature or its own group.
 - Under one heading, failures share a line exactly if they're from JUnit reports and have the same
   name and the same ` #2` or other number. Its bracket has each one's path, and no others.
 - A group shows up to three of its shared lines, and no others.
-- No name or output can break a line of the report in two.
+- No name or output can break a line of the listing in two.
 
 Only tested: finding and reading the outputs, the counts in the titles and the summary, the order of
 sections, of the lines in them and of a line's paths, and all that `draft` prints. So is how a line

@@ -1,7 +1,7 @@
 // The text that the engineer edits to register a signature. It has the known issues' own format.
 import ./known_issues { Entry }
 import ./matching { Failure }
-import ./report
+import ./listing
 import ./suggestions
 import ./triage { Group }
 
@@ -28,7 +28,7 @@ pub fn Problem.message(self) -> Text {
   }
 }
 
-fn comment(line: Str) -> Text { "{"# {report.printable(line)}".trim_end()}\n" }
+fn comment(line: Str) -> Text { "{"# {listing.printable(line)}".trim_end()}\n" }
 
 fn suggestion_lines(group: Group, members: [Failure]) -> Text {
   signatures = suggestions.suggest(group.shared, members.map(member => member.output[..]))
@@ -40,9 +40,9 @@ fn suggestion_lines(group: Group, members: [Failure]) -> Text {
 // Tabs are kept, so that text can be copied from here into a signature.
 fn sample(member: Failure) -> Text {
   output = member.output.utf8_lossy()
-  var text = comment("The end of {report.full_name(member)}:")
+  var text = comment("The end of {listing.full_name(member)}:")
   for line in output.lines().last_items(sample_lines) {
-    text += "# | {report.shortened(line).split('\t').map(part => report.printable(part)).join("\t")}\n"
+    text += "# | {listing.shortened(line).split('\t').map(part => listing.printable(part)).join("\t")}\n"
   }
 
   text
@@ -50,8 +50,8 @@ fn sample(member: Failure) -> Text {
 
 pub fn template(number: Int, group: Group, failures: [Failure]) -> Text {
   members = group.members.map(member => failures[member])
-  var text = comment(report.group_title(number, group))
-  for member in members.first_items(max_names) { text += comment("  {report.full_name(member)}") }
+  var text = comment(listing.group_title(number, group))
+  for member in members.first_items(max_names) { text += comment("  {listing.full_name(member)}") }
   if members.size > max_names {
     text += comment("  and {(members.size - max_names).with_commas()} more")
   }

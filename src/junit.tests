@@ -1,5 +1,5 @@
 import scan
-import ./report
+import ./listing
 import ./scenes/junit_helpers { nightly_report }
 
 fn failures_in(body: Str) -> List<Failure> {
@@ -7,7 +7,7 @@ fn failures_in(body: Str) -> List<Failure> {
 }
 
 fn names(body: Str) -> Text {
-  failures_in(body).map(failure => report.full_name(failure)).join(", ")
+  failures_in(body).map(failure => listing.full_name(failure)).join(", ")
 }
 
 test names {
@@ -129,7 +129,7 @@ test "a report gives the failures of the tree that it was written from" (tests: 
   expect found.size == model.size
   for at, (name, parts) in model {
     earlier = model[..at].count(((other, _)) => other == name)
-    expect report.full_name(found[at]) == if earlier == 0 { name } else { "{name} #{earlier + 1}" }
+    expect listing.full_name(found[at]) == if earlier == 0 { name } else { "{name} #{earlier + 1}" }
     lines = parts.map(part => writable(part)).filter(part => not part.is_empty())
     expect found[at].output == lines.map(part => "{part.trim_suffix("\n")}\n").join("").bytes
   }

@@ -6,7 +6,7 @@ import user
 import ./editor
 import ./inputs
 import ./known_issues
-import ./report
+import ./listing
 import ./storage
 import ./triage
 
@@ -44,7 +44,7 @@ fn print(text: Str) { io.with_stdout(add => add(text)) }
 fn label(known: Path, outputs: [cli.File], is_junit: Bool) {
   claim never uses files except [files.read]
 
-  // It prints the report on what it read, and nothing else.
+  // It prints the listing of what it read, and nothing else.
   claim if succeeds {
     any storage.read_known(path) returned known_entries {
       any inputs.read_failures(given, _, as_junit) returned read {
@@ -52,14 +52,14 @@ fn label(known: Path, outputs: [cli.File], is_junit: Bool) {
           and identical(given, outputs)
           and as_junit == is_junit
           and io.printed()
-            == report.render(known_entries, read, triage.run(known_entries, read)).bytes
+            == listing.render(known_entries, read, triage.run(known_entries, read)).bytes
       }
     }
   }
 
   entries = storage.read_known(known)
   failures = inputs.read_failures(outputs, known, is_junit)
-  print(report.render(entries, failures, triage.run(entries, failures)))
+  print(listing.render(entries, failures, triage.run(entries, failures)))
 }
 
 fn draft(known: Path, outputs: [cli.File], is_junit: Bool, number: GroupNumber) {
@@ -80,7 +80,7 @@ fn draft(known: Path, outputs: [cli.File], is_junit: Bool, number: GroupNumber) 
     fail e
   }
 
-  print(report.render_additions(additions, change.before, change.after, failures))
+  print(listing.render_additions(additions, change.before, change.after, failures))
 }
 
 fn run(command: Command) {

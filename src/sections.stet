@@ -1,4 +1,4 @@
-// Decides under which heading the report lists each failure, and which failures share a line.
+// Decides under which heading each failure is listed, and which failures share a line.
 import ./matching { Failure }
 import ./triage { Triage }
 

@@ -10,7 +10,7 @@ pub data Group { members: Members, shared: List<Text> }
 
 pub data Triage { labels: List<Label>, groups: List<Group> }
 
-// What the report relies on, which follows from the claims of `run`.
+// What the listing relies on, which follows from the claims of `run`.
 pub spec fn Triage.is_consistent(self, entry_count: Int) -> Bool {
   (every failure, label in @labels {
     if label is some(position) {

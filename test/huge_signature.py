@@ -17,9 +17,9 @@ for name, text in files.items():
     with open(name, "w", encoding="utf-8") as file:
         file.write(text)
 
-report = subprocess.run(
+listing = subprocess.run(
     [os.environ["PROGRAM"], "label", "known", "a", "b", "c"], check=True, capture_output=True
 ).stdout.decode()
-assert report.replace(huge, "HUGE") == (
+assert listing.replace(huge, "HUGE") == (
     "A-1: disk\n  a\n\nB-2: HUGE\n  b\n\nC-3: disk full\n  c\n\n3 failures: 3 known, 0 unmatched\n"
 )

@@ -43,11 +43,11 @@ for test in range(FAILURES):
         log.write(f"{cause} at {rng.getrandbits(48):#x} in /tmp/{word()}/db\n")
         log.write(f"FAILED (errors=1) in {rng.random():.2f}s\n")
 
-report = subprocess.run(
+listing = subprocess.run(
     [os.environ["PROGRAM"], "label", "known", "logs"], check=True, capture_output=True, text=True
 ).stdout
 found = {}
-for section in report.split("\n\n")[:-1]:
+for section in listing.split("\n\n")[:-1]:
     title, *lines = section.splitlines()
     # A group's cause has to be the first line that's shown for it.
     cause = lines[0][4:].split(" at <n>")[0] if title.startswith("Group") else title.split(": ", 1)[1]

@@ -4,7 +4,7 @@ import ../main { with_tool }
 import ./group_helpers { expect_groups, write_outputs }
 import ./junit_helpers { failed_test, write_report }
 
-test "a file's name can't add a line to the report" with scenarios {
+test "a file's name can't add a line to the listing" with scenarios {
   with_tool(() => {
     write_file("new/a\n\nDB-2: b", "refused")
     expect run_command("label known new").stdout
@@ -12,7 +12,7 @@ test "a file's name can't add a line to the report" with scenarios {
   })
 }
 
-test "a test's name can't add a line to the report" with scenarios {
+test "a test's name can't add a line to the listing" with scenarios {
   with_tool(() => {
     write_file("r.xml", "<testsuite name='a&#10;DB-2: &#27;b'><error>refused</error></testsuite>")
     expect run_command("label known r.xml --junit").stdout

@@ -51,9 +51,9 @@ fn expected_heading(issues: [Registered], output: Str) -> Text? {
 
 data Block { heading: Text, shown: List<Text> = [], members: List<Int> = [] }
 
-// Reads a report on the files night/0, night/1 and so on. Its last block is the summary.
-fn blocks_of(report: Str) -> List<Block> {
-  report.split_text("\n\n").map(text => {
+// Reads a listing of the files night/0, night/1 and so on. Its last block is the summary.
+fn blocks_of(listing: Str) -> List<Block> {
+  listing.split_text("\n\n").map(text => {
     lines = text.lines()
     var block = Block { heading: lines[0] }
     for line in lines[1..] {
@@ -68,7 +68,7 @@ fn blocks_of(report: Str) -> List<Block> {
   })
 }
 
-test "the report has each failure once, under its own signature or group" (
+test "the listing has each failure once, under its own signature or group" (
   issues: Issues,
   night: Night,
 ) with scenarios {
@@ -79,7 +79,7 @@ test "the report has each failure once, under its own signature or group" (
     expect result.exit_code == 0 and result.stderr == ""
 
     var blocks = blocks_of(result.stdout)
-    summary = blocks.pop() else panic("a report has a summary")
+    summary = blocks.pop() else panic("a listing has a summary")
     expect blocks.flat_map(block => block.members).sorted() == List.filled_by(night.size, at => at)
 
     headings = night.map(lines => expected_heading(issues, output_of(lines)))

@@ -1,4 +1,5 @@
-// Words the result of a triage for the terminal.
+// Words the result of a triage for the terminal. That's the listing, and a "report" is always JUnit
+// input.
 import printf
 import ./known_issues { Entry }
 import ./matching { Failure }
