@@ -1,6 +1,6 @@
 // The text that the engineer edits to register a signature. It has the known issues' own format.
+import ./failure { Failure }
 import ./known_issues { Entry }
-import ./matching { Failure }
 import ./listing
 import ./suggestions
 import ./triage { Group }

@@ -1,8 +1,8 @@
 fn night() -> List<Failure> {
   [
-    Failure { name: "a", output: "disk 1 is full\n\tat save(Disk.java:7)\nonly in a\n".bytes },
-    Failure { name: "b", output: "disk 2 is full\n\tat save(Disk.java:7)\n".bytes },
-    Failure { name: "c", output: "unrelated\n".bytes },
+    Failure { path: "a", output: "disk 1 is full\n\tat save(Disk.java:7)\nonly in a\n".bytes },
+    Failure { path: "b", output: "disk 2 is full\n\tat save(Disk.java:7)\n".bytes },
+    Failure { path: "c", output: "unrelated\n".bytes },
   ]
 }
 
@@ -33,12 +33,12 @@ test "the template has the group, the suggestions and a sample" {
 }
 
 test "a large group's template lists only its first failures" {
-  failures = List.filled_by(12, index => Failure { name: "t{index}", output: "boom".bytes })
+  failures = List.filled_by(12, index => Failure { path: "t{index}", output: "boom".bytes })
   expect template(1, first_group(failures), failures).contains("#   t9\n#   and 2 more\n")
 }
 
 test "the count of those that aren't listed has its comma" {
-  failures = List.filled(1010, Failure { name: "t", output: "boom".bytes })
+  failures = List.filled(1010, Failure { path: "t", output: "boom".bytes })
   expect template(1, first_group(failures), failures).contains("#   and 1,000 more\n")
 }
 
@@ -59,7 +59,7 @@ test "a draft that wouldn't label any of the group is refused" {
 }
 
 test "a pasted line is quoted at the top of the draft that's opened again" {
-  failures = [Failure { name: "a", output: "KeyError: 'user'\n".bytes }]
+  failures = [Failure { path: "a", output: "KeyError: 'user'\n".bytes }]
   draft = "A-1: Key\nKeyError: 'user'\n"
   expect read(draft, first_group(failures), failures) fails problem
     and with_problem(draft, problem) == """
@@ -74,7 +74,7 @@ test "naming the ticket is enough unless it was printed too, and no output or na
   has_ticket: Bool,
 ) {
   output = concat([if has_ticket { "A-1: " } else { "" }, printed])
-  failures = [Failure { name, output }]
+  failures = [Failure { path: name, output }]
   group = first_group(failures)
   draft = template(1, group, failures).replace("\nTICKET: ", "\nA-1: ")
   best = suggestions.suggest(group.shared, [output[..]]).first_items(1).list()
@@ -107,7 +107,7 @@ test "a line is refused exactly if a member printed it, as it's typed or as it w
   is_padded: Bool,
 ) {
   failures = printed.map(spelling => Failure {
-    name: "test",
+    path: "test",
     output: "no 'user'\n> {spelling?.line() else ""}!\n".bytes,
   })
 

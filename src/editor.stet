@@ -2,8 +2,8 @@
 import io
 import user
 import ./drafts { Problem }
+import ./failure { Failure }
 import ./known_issues { Entry }
-import ./matching { Failure }
 import ./triage { Group }
 
 pub type Abandoned =

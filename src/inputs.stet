@@ -2,12 +2,12 @@
 import cli
 import io
 import scan
+import ./failure { Failure }
 import ./file_search { Key, files_at, is_folder }
 import ./junit
-import ./matching { Failure }
 import ./xml
 
-// Reads a failure from each file, and names it by its path. The known issues may be kept in the
+// Reads a failure from each file. The known issues may be kept in the
 // same folder, and aren't a failure.
 fn read_outputs(outputs: [cli.File], known: Path) -> List<Failure> {
   var failures = List<Failure>(), seen = Set<Key>()
@@ -16,7 +16,7 @@ fn read_outputs(outputs: [cli.File], known: Path) -> List<Failure> {
       keys = file.keys(is_junit: false)
       if keys.any(key => seen.has(key)) or io.is_same_file(file.path, known) { continue }
       seen.extend(keys)
-      failures.push(Failure { name: file.path.display(), output: io.read(file.path) })
+      failures.push(Failure { path: file.path.display(), output: io.read(file.path) })
     }
   }
 

@@ -1,5 +1,5 @@
 // Finds the failures in a JUnit XML report, and what each of them printed.
-import ./matching { Failure, Source }
+import ./failure { Failure, Test }
 import ./xml { Element }
 
 part junit_rules
@@ -74,10 +74,10 @@ pub fn failures(elements: [Element], path: Str) -> List<Failure> {
   // Each has its own test's name and this report's path. No two with one name have the same number,
   // so no two can share a line.
   claim every at, element in failed {
-    result[at].name == name_of(element) and result[at].source?.report == path
+    result[at].test?.name == name_of(element) and result[at].path == path
   }
 
-  claim result.all_distinct(failure => (failure.name, failure.source?.number))
+  claim result.all_distinct(failure => failure.test)
 
   var found = List<Failure>(), uses = Map<Text, Int>()
   for done, element in elements {
@@ -87,19 +87,14 @@ pub fn failures(elements: [Element], path: Str) -> List<Failure> {
       and every at, earlier in seen { found[at].output == own_output(earlier, elements) }
 
     invariant every failure in found {
-      failure.source is some(source)
-        and uses.has(failure.name)
-        and source.number <= uses[failure.name]
+      failure.test is some(test) and uses.has(test.name) and test.number <= uses[test.name]
     }
 
     if not has_failed(element, elements) { continue }
     name = name_of(element)
     uses.increment(name)
-    found.push(Failure {
-      name,
-      output: output_of(element, elements),
-      source: Source { report: path, number: uses[name] },
-    })
+    number = uses[name]
+    found.push(Failure { path, test: Test { name, number }, output: output_of(element, elements) })
   }
 
   found

@@ -1,8 +1,9 @@
 // Words the result of a triage for the terminal. That's the listing, and a "report" is always JUnit
 // input.
 import printf
+import ./failure { Failure }
 import ./known_issues { Entry }
-import ./matching { Failure }
+import ./matching
 import ./sections { Row, Section }
 import ./triage { Group, Triage }
 
@@ -21,29 +22,27 @@ pub fn shortened(line: Str) -> Text {
   if line.size > shown_line_size { "{line.first_bytes(shown_line_size)}…" } else { line }
 }
 
-fn name_in(reports: [Text], failure: Failure) -> Text {
-  source = failure.source else return failure.name
-  number = if source.number == 1 { "" } else { " #{source.number}" }
-  "{failure.name} ({reports.join(", ")}){number}"
+// A test is shown with the reports in which it failed, and a file of output by its path alone.
+fn name_in(paths: [Text], failure: Failure) -> Text {
+  test = failure.test else return failure.path
+  number = if test.number == 1 { "" } else { " #{test.number}" }
+  "{test.name} ({paths.join(", ")}){number}"
 }
 
-pub fn full_name(failure: Failure) -> Text {
-  source = failure.source else return failure.name
-  name_in([source.report], failure)
-}
+pub fn full_name(failure: Failure) -> Text { name_in([failure.path], failure) }
 
 fn row_name(row: Row, failures: [Failure]) -> Text {
-  // A file has just its name. A test's bracket has a path for each failure, which is its report's.
-  claim result == match failures[row[0]].source {
-    none => failures[row[0]].name
-    some(source) => {
-      reports = row.filter_map(member => failures[member].source?.report)
-      number = if source.number == 1 { "" } else { " #{source.number}" }
-      "{failures[row[0]].name} ({reports.join(", ")}){number}"
+  // A file has just its path. A test's bracket has a path for each failure, which is its report's.
+  claim result == match failures[row[0]].test {
+    none => failures[row[0]].path
+    some(test) => {
+      reports = row.map(member => failures[member].path)
+      number = if test.number == 1 { "" } else { " #{test.number}" }
+      "{test.name} ({reports.join(", ")}){number}"
     }
   }
 
-  name_in(row.filter_map(member => failures[member].source?.report), failures[row[0]])
+  name_in(row.map(member => failures[member].path), failures[row[0]])
 }
 
 pub fn group_title(number: Int, group: Group) -> Text {
@@ -149,7 +148,7 @@ pub fn render_additions(
   entries: [Entry],
   failures: [Failure],
 ) -> Text {
-  old_labels = matching.label_all(old_entries, failures)
+  old_labels = matching.label_all(old_entries, failures.map(failure => failure.output[..]))
   after = triage.run(entries, failures)
   var lines = List<Text>()
   for addition in additions {

@@ -2,12 +2,6 @@
 import extra/multi_search
 import ./known_issues { Entry }
 
-// The name is its file's path, or if it has a source, its test's name.
-pub data Failure { name: Text, output: List<u8>, source: Source? = none }
-
-// A JUnit report's path. The report's failures with one name are numbered from 1.
-pub data Source { report: Text, number: Int }
-
 // The position of the winning entry among the known issues, or none for an unmatched failure.
 pub type Label = Size?
 
@@ -47,66 +41,66 @@ spec fn is_first_needle(index: Int?, needles: [[u8]], output: [u8]) -> Bool {
   }) and every earlier in 0..(index else needles.size) { not output.contains(needles[earlier]) }
 }
 
-// Returns, for each failure, the lowest index of any needle that occurs in its output.
-fn first_needles(needles: [[u8]], failures: [Failure]) -> List<Int?> {
+// Returns, for each output, the lowest index of any needle that occurs in it.
+fn first_needles(needles: [[u8]], outputs: [[u8]]) -> List<Int?> {
   decreases needles.size
-  claim result.size == failures.size
-    and every i in 0..failures.size { is_first_needle(result[i], needles, failures[i].output) }
+  claim result.size == outputs.size
+    and every i in 0..outputs.size { is_first_needle(result[i], needles, outputs[i]) }
 
-  if search_in_one_pass(needles, failures) is some(firsts) { return firsts }
+  if search_in_one_pass(needles, outputs) is some(firsts) { return firsts }
   if needles.size <= 1 {
-    return failures.map(failure => needles.find_where(needle => failure.output.contains(needle)))
+    return outputs.map(output => needles.find_where(needle => output.contains(needle)))
   }
 
   half = needles.size / 2
-  early = first_needles(needles[..half], failures)
-  late = first_needles(needles[half..], failures)
-  List.filled_by(failures.size, i => early[i] else late[i].map(index => half + index))
+  early = first_needles(needles[..half], outputs)
+  late = first_needles(needles[half..], outputs)
+  List.filled_by(outputs.size, i => early[i] else late[i].map(index => half + index))
 }
 
 // Does the same, but returns none if the needles are too large for one searcher. That takes
 // megabytes of them.
-fn search_in_one_pass(needles: [[u8]], failures: [Failure]) -> List<Int?>? {
+fn search_in_one_pass(needles: [[u8]], outputs: [[u8]]) -> List<Int?>? {
   claim if result is some(firsts) {
-    firsts.size == failures.size
-      and every i in 0..failures.size { is_first_needle(firsts[i], needles, failures[i].output) }
+    firsts.size == outputs.size
+      and every i in 0..outputs.size { is_first_needle(firsts[i], needles, outputs[i]) }
   }
 
   searcher = try multi_search.compile(needles, :first, ignore_case: false)
   var firsts = List<Int?>()
-  for done, failure in failures {
+  for done, output in outputs {
     invariant firsts.size == done
 
     var best: Int? = none, from = 0
-    while from <= failure.output.size and searcher.find(failure.output, from) is some(found) {
+    while from <= output.size and searcher.find(output, from) is some(found) {
       invariant if best is some(index) {
-        0 <= index < needles.size and failure.output.contains(needles[index])
+        0 <= index < needles.size and output.contains(needles[index])
       }
 
       invariant every earlier in 0..(best else needles.size) {
-        every at in 0..from { not appears_at(failure.output, needles[earlier], at) }
+        every at in 0..from { not appears_at(output, needles[earlier], at) }
       }
 
       prove 0 <= found.index < needles.size
-        and appears_at(failure.output, needles[found.index], found.start)
+        and appears_at(output, needles[found.index], found.start)
 
       best = min(best else found.index, found.index)
       from = found.start + 1  // A better needle may begin inside this match.
     }
 
-    prove is_first_needle(best, needles, failure.output)
+    prove is_first_needle(best, needles, output)
     firsts.push(best)
   }
 
   firsts
 }
 
-// Returns each failure's label.
-pub fn label_all(entries: [Entry], failures: [Failure]) -> List<Label> {
-  claim result.size == failures.size
-    and every i in 0..failures.size { is_right_label(result[i], entries, failures[i].output) }
+// Returns each output's label.
+pub fn label_all(entries: [Entry], outputs: [[u8]]) -> List<Label> {
+  claim result.size == outputs.size
+    and every i in 0..outputs.size { is_right_label(result[i], entries, outputs[i]) }
 
   order = by_precedence(entries)
   needles = order.map(position => entries[position].signature.bytes)
-  first_needles(needles, failures).map(first => first.map(rank => order[rank]))
+  first_needles(needles, outputs).map(first => first.map(rank => order[rank]))
 }

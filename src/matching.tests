@@ -1,6 +1,6 @@
 fn label(signatures: [Str], output: [u8]) -> Label {
   entries = signatures.map(signature => Entry { ticket: "T-1", signature: "{signature}" })
-  label_all(entries, [Failure { name: "test", output }])[0]
+  label_all(entries, [output])[0]
 }
 
 test "a failure without any signature has no label" {
@@ -64,7 +64,6 @@ test "needles that one searcher can't hold are searched for in parts" (
 ) {
   needles = words.map(word => spell(word else []))
   output = spell(letters)
-  failures = [Failure { name: "test", output: output.bytes }]
-  expect first_needles(needles.map(needle => needle.bytes), failures)
+  expect first_needles(needles.map(needle => needle.bytes), [output.bytes])
     == [needles.find_where(needle => output.contains(needle))]
 }

@@ -1,5 +1,5 @@
 // Decides under which heading each failure is listed, and which failures share a line.
-import ./matching { Failure }
+import ./failure { Failure, Test }
 import ./triage { Triage }
 
 // A position among the known issues, or among the groups.
@@ -80,11 +80,10 @@ fn known_sections(triage: Triage, entry_count: Size) -> List<Section> {
 pub type Row = List<Int>
 
 // Failures with equal keys share a row. Two files never do, even if their names look alike.
-type RowKey = test(Text, Int) | file(Int)
+type RowKey = test(Test) | file(Int)
 
 fn row_key(member: Int, failures: [Failure]) -> RowKey {
-  source = failures[member].source else return :file(member)
-  :test(failures[member].name, source.number)
+  if failures[member].test is some(test) { :test(test) } else { :file(member) }
 }
 
 // They're one failure, or failures in JUnit reports with the same name and the same number.
@@ -92,9 +91,9 @@ pub spec fn is_same_test(first: Int, second: Int, failures: [Failure]) -> Bool {
   0 <= first < failures.size
     and 0 <= second < failures.size
     and (first == second
-      or (failures[first].source is some(one)
-        and failures[second].source is some(other)
-        and failures[first].name == failures[second].name
+      or (failures[first].test is some(one)
+        and failures[second].test is some(other)
+        and one.name == other.name
         and one.number == other.number))
 }
 

@@ -1,9 +1,10 @@
 // Labels and groups a night's failures.
 import ./anchors { Sample }
+import ./failure { Failure }
 import ./grouping { Members }
 import ./known_issues { Entry }
 import ./masking
-import ./matching { Failure, Label }
+import ./matching { Label }
 
 // `shared` has the masked lines that every member has, with the most telling first.
 pub data Group { members: Members, shared: List<Text> }
@@ -159,7 +160,7 @@ pub fn run(entries: [Entry], failures: [Failure]) -> Triage {
         )
   }
 
-  labels = matching.label_all(entries, failures)
+  labels = matching.label_all(entries, failures.map(failure => failure.output[..]))
 
   samples = List.filled_by(failures.size, index => Sample {
     lines: masking.masked_lines(failures[index].output),

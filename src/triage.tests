@@ -14,7 +14,7 @@ fn traceback(test: Str, error: Str) -> Failure {
     Ran 1 test in 0.001s
     FAILED ({count}=1)
     """
-  Failure { name: test, output: output.bytes }
+  Failure { path: test, output: output.bytes }
 }
 
 test "tracebacks are grouped and shown by their messages" {
@@ -40,14 +40,14 @@ test "tracebacks are grouped and shown by their messages" {
 
 test "failures that differ only in an address after a number are one group" {
   ids = ["550e8400-e29b-41d4-a716-446655440000", "f47ac10b-58cc-4372-a567-0e02b2c3d479"]
-  failures = ids.map(id => Failure { name: id, output: "GET /api/v1/{id} timed out".bytes })
+  failures = ids.map(id => Failure { path: id, output: "GET /api/v1/{id} timed out".bytes })
   expect run([], failures).groups.map(group => group.members) == [[0, 1]]
 }
 
 test "an error that every failure has still groups them when a few share other lines" {
   chatter = ["slow fixture", "slow fixture", "cached image", "cached image", "p", "q", "r", "s"]
   failures = chatter.map(line => Failure {
-    name: line,
+    path: line,
     output: "{line}\nConnectionError: the database is down".bytes,
   })
 
@@ -81,7 +81,7 @@ test "two failures with the same error message are never both left alone" (
 ) {
   night = outage.map(lines => (most, lines)) + others.first_items(2)
   failures = night.map(((message, lines)) => Failure {
-    name: "test",
+    path: "test",
     output: "{lines.map(line => line.text).join("\n")}\n{message.text}".bytes,
   })
 
@@ -114,7 +114,7 @@ type Codes = List<(Code, u8)> where it.size <= 6
 fn failure_with(events: [Event], codes: [(Code, u8)]) -> Failure {
   var output = events.map(event => event.text).join("\n")
   for (code, spot) in codes { output.insert(Int(spot) % (output.size + 1), code.text) }
-  Failure { name: "test", output: output.bytes }
+  Failure { path: "test", output: output.bytes }
 }
 
 test "color changes no group, and none of a group's lines" (night: List<(Events, Codes)>) {
