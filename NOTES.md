@@ -44,17 +44,21 @@
 - A temporary path ends at a blank, a control character, a quote, a bracket or one of `,;:=|`. The `\n`, `\r` and `\t` of quoted text end it too, unless a single backslash comes before the temporary folder, as on Windows. The `\\n` of text that's quoted twice doesn't. Letters such as é or ж are only part of it between the temporary folder and the last slash, and Chinese, Japanese and punctuation outside ASCII never are, so that words which touch a path aren't hidden.
 - A line with no letters outside its masks is never shared, so a failure that printed nothing is a group of its own. Any character outside ASCII counts as a letter here.
 
+### Groups
+- An error message such as `KeyError: 'user'` is taken for a banner only on the evidence of tickets, and of groups that formed around another such message.
+- An outage's error can look like a banner. So if more than half of the unmatched failures are left alone and have one masked line that no labeled failure has, they become one group, whatever the line says (rule 6). If several lines would do, one is chosen as for any other group.
+
 ### What's printed
 - Counts have commas between their thousands. A group's own number and a ` #2` have none.
 - A group shows at most three of its shared lines, each cut at 200 bytes, with control characters and bytes that aren't UTF-8 replaced. Those are replaced in names too, so two names may look alike.
-- With `--junit`, `label` gives failures one line if they have the same name and the same ` #2` or other number, and are under the same heading. Two signatures of one ticket are two headings. The line stands where its first failure would, and a comma or a bracket in a path isn't escaped.
+- With `--junit`, `label` gives failures one line if they have the same name and the same ` #2` or other number, and are under the same heading. Two signatures of one ticket are two headings. The line stands where its first failure would, as in `cart.pay (a.xml, b.xml) #2`. Its paths are in the order they were read, and a comma or a bracket in one isn't escaped. `draft` lists each failure by itself.
 - ` #2` counts a report's failures, whatever their labels, and not tests that passed. Names are compared before their control characters are replaced, within a report and between reports.
 
 ### Drafts
 - A suggestion comes from one of the group's shared lines, however it's indented or padded. It stops where a failure has a color code, unless that failure also prints the text without.
 - A draft may add several signatures. `TICKET` can't be a ticket's name, and one signature can't be given to two tickets, whether in the draft or in the known issues.
-- A drafted line is saved with one space after its colon. It's refused if the group's output has it either way, as typed or as saved. Lines that are already in the known issues aren't checked for that.
-- If the same mistake is saved twice, the draft is given up. If it's given up or can't be added, the lines that were last saved are printed so that they aren't lost.
+- A drafted line is saved with one space after its colon. It's refused if the group's output has it either way, as typed or as saved. So if the output itself names the ticket, write `NET-12: NET-12: no route`. Lines that are already in the known issues aren't checked.
+- If the same mistake is saved twice, the draft is given up. A sound draft that can't be added has its lines printed too, so that they aren't lost.
 
 ### JUnit reports
 - A report must be well-formed XML, except that its text and attributes may hold control characters. A fault in a test that passed stops the run too. So does an entity such as `&name;`, even if the DOCTYPE declares it.
