@@ -7,8 +7,8 @@ import ./file_search { Key, files_at, is_folder }
 import ./junit
 import ./xml
 
-// Reads a failure from each file. The known issues may be kept in the
-// same folder, and aren't a failure.
+// Reads a failure from each file. The known issues may be kept in the same folder, and aren't a
+// failure.
 fn read_outputs(outputs: [cli.File], known: Path) -> List<Failure> {
   var failures = List<Failure>(), seen = Set<Key>()
   for output in outputs {
